@@ -1,0 +1,29 @@
+// Short ways for tests to write cells and regions.
+
+import ./space { Cell, Region }
+
+pub fn cell(x: Int, y: Int, z: Int) -> Cell { Cell { x: i32(x), y: i32(y), z: i32(z) } }
+
+pub fn box(low: Cell, high: Cell) -> Region { Region { low, high } }
+
+pub fn spot(x: Int, y: Int, z: Int) -> Region { box(cell(x, y, z), cell(x, y, z)) }
+
+pub fn cells_of(region: Region) -> List<Cell> {
+  var cells = List<Cell>()
+  for z in region.low.z..=region.high.z {
+    for y in region.low.y..=region.high.y {
+      for x in region.low.x..=region.high.x { cells.push(Cell { x, y, z }) }
+    }
+  }
+
+  cells
+}
+
+// A generated region that's near a small grid, and may hang over its edge.
+pub data SmallRegion { x: Near, y: Near, z: Near, width: Extra, height: Extra, depth: Extra }
+pub type Near = Int where -1 <= it <= 6
+pub type Extra = Int where 0 <= it <= 3
+
+pub fn SmallRegion.region(self) -> Region {
+  box(cell(@x, @y, @z), cell(@x + @width, @y + @height, @z + @depth))
+}

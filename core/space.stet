@@ -1,0 +1,141 @@
+// The caller's grid, and which of its cells are solid.
+
+// How many cells the grid has along each axis. A flat bolt has a size of 1 on one of them.
+pub data GridSize { x: u16, y: u16, z: u16 }
+
+// A cell of the grid, counted from 0 along each axis.
+pub data Cell { x: i32, y: i32, z: i32 }
+
+// A box of cells, which includes both `low` and `high`. It may hang over the grid's edge.
+pub data Region { low: Cell, high: Cell }
+
+pub fn Region.has(self, cell: Cell) -> Bool {
+  @low.x <= cell.x <= @high.x and @low.y <= cell.y <= @high.y and @low.z <= cell.z <= @high.z
+}
+
+pub fn Region.is_empty(self) -> Bool { @low.x > @high.x or @low.y > @high.y or @low.z > @high.z }
+
+// Returns the cells that are in both regions.
+pub fn Region.overlap(self, other: Region) -> Region {
+  Region { low: highest(@low, other.low), high: lowest(@high, other.high) }
+}
+
+// Returns the smallest region that has both cells.
+pub fn span(a: Cell, b: Cell) -> Region { Region { low: lowest(a, b), high: highest(a, b) } }
+
+fn lowest(a: Cell, b: Cell) -> Cell {
+  Cell { x: min(a.x, b.x), y: min(a.y, b.y), z: min(a.z, b.z) }
+}
+
+fn highest(a: Cell, b: Cell) -> Cell {
+  Cell { x: max(a.x, b.x), y: max(a.y, b.y), z: max(a.z, b.z) }
+}
+
+pub fn GridSize.region(self) -> Region {
+  Region {
+    low: Cell { x: 0, y: 0, z: 0 },
+    high: Cell { x: i32(@x) - 1, y: i32(@y) - 1, z: i32(@z) - 1 },
+  }
+}
+
+pub fn GridSize.cell_count(self) -> Int { Int(@x) * Int(@y) * Int(@z) }
+
+// Returns a cell's position in a list that has an item for each cell.
+pub fn GridSize.index(self, cell: Cell) -> Int {
+  Int(cell.x) + Int(@x) * (Int(cell.y) + Int(@y) * Int(cell.z))
+}
+
+pub type Space {
+  pub readonly size: GridSize,
+  pub readonly obstacles: List<Region>,
+  solid: List<Bool>,
+}
+  claim every obstacle in @obstacles { is_marked(@solid, @size, obstacle) }
+
+// Whether all of a region's cells that are in the grid are marked.
+spec fn is_marked(marks: [Bool], size: GridSize, region: Region) -> Bool {
+  every cell: Cell {
+    if region.has(cell) and size.region().has(cell) { marks.get(size.index(cell)) == true }
+  }
+}
+
+pub fn Space.new(size: GridSize, obstacles: [Region]) -> Space {
+  claim result.size == size and result.obstacles == obstacles
+
+  var solid = List.filled(size.cell_count(), false)
+  for at, obstacle in obstacles {
+    invariant every done in obstacles[..at] { is_marked(solid, size, done) }
+
+    mark(edit solid, size, obstacle)
+  }
+
+  Space { size, obstacles, solid }
+}
+
+fn mark(edit marks: [Bool], size: GridSize, region: Region) {
+  claim is_marked(marks, size, region)
+  claim every at in 0..marks.size {
+    if (old marks)[at] { marks[at] }
+  }
+
+  Region { low, high } = region.overlap(size.region())
+  for z in low.z..high.z + 1 {
+    invariant is_marked_before(marks, size, region, Cell { ..low, z })
+
+    for y in low.y..high.y + 1 {
+      invariant is_marked_before(marks, size, region, Cell { x: low.x, y, z })
+
+      for x in low.x..high.x + 1 {
+        invariant is_marked_before(marks, size, region, Cell { x, y, z })
+
+        marks[size.index(Cell { x, y, z })] = true
+      }
+    }
+  }
+}
+
+// Like `is_marked`, but only for the cells that `mark` visits before `next`.
+spec fn is_marked_before(marks: [Bool], size: GridSize, region: Region, next: Cell) -> Bool {
+  every cell: Cell {
+    is_earlier = cell.z < next.z
+      or (cell.z == next.z and (cell.y < next.y or (cell.y == next.y and cell.x < next.x)))
+    if is_earlier and region.has(cell) and size.region().has(cell) {
+      marks.get(size.index(cell)) == true
+    }
+  }
+}
+
+// Whether a cell is in the grid, and in no obstacle.
+pub fn Space.is_open(self, cell: Cell) -> Bool {
+  claim if result { @size.region().has(cell) }
+  claim if result {
+    every obstacle in @obstacles { not obstacle.has(cell) }
+  }
+
+  @size.region().has(cell) and not @solid[@size.index(cell)]
+}
+
+// Whether the bolt may go from a cell to one that touches it. A diagonal step needs every cell
+// around it to be open, so that it can't cut a corner, or slip between two obstacles that touch.
+pub fn Space.can_step(self, from: Cell, to: Cell) -> Bool {
+  claim if result { @is_clear(from, to) }
+
+  are_touching(from, to)
+    and @is_open(from)
+    and @is_open(to)
+    and @is_open(Cell { ..from, x: to.x })
+    and @is_open(Cell { ..from, y: to.y })
+    and @is_open(Cell { ..from, z: to.z })
+    and @is_open(Cell { ..to, x: from.x })
+    and @is_open(Cell { ..to, y: from.y })
+    and @is_open(Cell { ..to, z: from.z })
+}
+
+fn are_touching(a: Cell, b: Cell) -> Bool {
+  (Int(a.x) - b.x).abs() <= 1 and (Int(a.y) - b.y).abs() <= 1 and (Int(a.z) - b.z).abs() <= 1
+}
+
+// Whether no obstacle has a cell of the box that two cells span.
+pub spec fn Space.is_clear(self, a: Cell, b: Cell) -> Bool {
+  every obstacle in @obstacles { span(a, b).overlap(obstacle).is_empty() }
+}
