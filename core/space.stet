@@ -20,6 +20,34 @@ pub fn Region.overlap(self, other: Region) -> Region {
   Region { low: highest(@low, other.low), high: lowest(@high, other.high) }
 }
 
+pub inline fn Region.each_cell(self, visit: fn(Cell)) {
+  for z in @low.z..=@high.z {
+    for y in @low.y..=@high.y {
+      for x in @low.x..=@high.x { visit(Cell { x, y, z }) }
+    }
+  }
+}
+
+// Returns the cube that reaches this far from a cell of the grid.
+pub fn Cell.around(self, radius: i32) -> Region {
+  Region {
+    low: Cell { x: @x - radius, y: @y - radius, z: @z - radius },
+    high: Cell { x: @x + radius, y: @y + radius, z: @z + radius },
+  }
+}
+
+// Returns the cells that share a face with a cell of the grid.
+pub inline fn Cell.faces(self) -> [Cell; 6] {
+  [
+    Cell { ..self, x: @x - 1 },
+    Cell { ..self, x: @x + 1 },
+    Cell { ..self, y: @y - 1 },
+    Cell { ..self, y: @y + 1 },
+    Cell { ..self, z: @z - 1 },
+    Cell { ..self, z: @z + 1 },
+  ]
+}
+
 // Returns the smallest region that has both cells.
 pub fn span(a: Cell, b: Cell) -> Region { Region { low: lowest(a, b), high: highest(a, b) } }
 
