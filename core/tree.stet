@@ -1,0 +1,133 @@
+// The bolt's shape, which can only grow in ways that keep it a tree and out of the obstacles.
+
+import ./space { Cell, Region, Space }
+
+// Positions are whole numbers, so that no rounding can move one into an obstacle.
+export const units_per_cell = 1000
+
+// A position in the grid. The cell at x reaches from `x * units_per_cell` to the next multiple.
+pub data Point { x: Int, y: Int, z: Int }
+
+// A position within a cell, which is never on one of its faces.
+pub data Offset { x: Inside, y: Inside, z: Inside }
+pub type Inside = Int where 0 < it < units_per_cell
+
+// A place where the bolt bends, forks or ends. A segment leads to it from its parent.
+pub data Joint { cell: Cell, offset: Offset, parent: Size }
+
+pub fn Joint.point(self) -> Point {
+  Point {
+    x: Int(@cell.x) * units_per_cell + @offset.x,
+    y: Int(@cell.y) * units_per_cell + @offset.y,
+    z: Int(@cell.z) * units_per_cell + @offset.z,
+  }
+}
+
+pub fn Point.distance_squared(self, other: Point) -> Int {
+  (x, y, z) = (@x - other.x, @y - other.y, @z - other.z)
+  x * x + y * y + z * z
+}
+
+// Whether the line between two points is wholly to one side of a region, and off its surface.
+pub spec fn passes_by(from: Point, to: Point, region: Region) -> Bool {
+  is_beside(from.x, to.x, region.low.x, region.high.x)
+    or is_beside(from.y, to.y, region.low.y, region.high.y)
+    or is_beside(from.z, to.z, region.low.z, region.high.z)
+    or region.is_empty()
+}
+
+spec fn is_beside(from: Int, to: Int, low: Int, high: Int) -> Bool {
+  max(from, to) < low * units_per_cell or min(from, to) > (high + 1) * units_per_cell
+}
+
+// The joints are in the order that they grew. The first is the origin, and is its own parent.
+pub type Tree { pub readonly space: Space, pub readonly joints: List<Joint>, taken: List<Bool> }
+  // **A tree.** Each joint hangs from an earlier one, and the branches never meet again.
+  claim @joints.size >= 1 and @joints[0].parent == 0
+  claim every id in 1..@joints.size { @joints[id].parent < id }
+  claim every id in 0..@joints.size {
+    every other in 0..id { @joints[other].cell != @joints[id].cell }
+  }
+  claim every joint in @joints { @taken.get(@space.size.index(joint.cell)) == true }
+
+  // **Clear of obstacles.**
+  claim every joint in @joints {
+    joint.parent < @joints.size and @space.is_clear(@joints[joint.parent].cell, joint.cell)
+  }
+
+// Returns a tree that's only the middle of the origin's cell, or none if that cell isn't open.
+pub fn Tree.new(take space: Space, origin: Cell) -> Tree? {
+  claim (result is not none) == space.is_open(origin)
+  claim if result is some(tree) {
+    tree.space.obstacles == space.obstacles
+      and tree.joints.size == 1
+      and tree.origin() == middle_of(origin)
+  }
+
+  if not space.is_open(origin) { return none }
+
+  var taken = List.filled(space.size.cell_count(), false)
+  taken[space.size.index(origin)] = true
+  middle = units_per_cell / 2
+  offset = Offset { x: middle, y: middle, z: middle }
+  Tree { space, joints: [Joint { cell: origin, offset, parent: 0 }], taken }
+}
+
+pub spec fn middle_of(cell: Cell) -> Point {
+  half = units_per_cell / 2
+  Point {
+    x: Int(cell.x) * units_per_cell + half,
+    y: Int(cell.y) * units_per_cell + half,
+    z: Int(cell.z) * units_per_cell + half,
+  }
+}
+
+pub fn Tree.origin(self) -> Point { @joints[0].point() }
+
+// The id of the joint that grew last.
+pub fn Tree.tip(self) -> Size { @joints.size - 1 }
+
+// Whether a cell is open, and the bolt isn't in it yet.
+pub fn Tree.is_free(self, cell: Cell) -> Bool {
+  @space.is_open(cell) and not @taken[@space.size.index(cell)]
+}
+
+// Adds a joint, unless the bolt can't step to it from its parent. Returns whether it did.
+pub fn Tree.extend(edit self, joint: Joint) -> Bool {
+  require joint.parent < @joints.size
+
+  claim @joints == if result { old @joints + [joint] } else { old @joints }
+  claim identical(@space, old @space)
+
+  if not @is_free(joint.cell) { return false }
+  if not @space.can_step(@joints[joint.parent].cell, joint.cell) { return false }
+
+  @taken[@space.size.index(joint.cell)] = true
+  @joints.push(joint)
+  true
+}
+
+// The ends of the segment that leads to a joint.
+pub fn Tree.ends(self, id: Size) -> (Point, Point) {
+  require id < @joints.size
+
+  claim every obstacle in @space.obstacles { passes_by(result.0, result.1, obstacle) }
+
+  joint = @joints[id]
+  (@joints[joint.parent].point(), joint.point())
+}
+
+// **Never in an obstacle.** Not one point of a line that passes by a region is in it or on it. The
+// point is `part / whole` of the way along, and everything is scaled by `whole` to keep it exact.
+pub proof fn no_point_enters(from: Point, to: Point, region: Region, part: Int, whole: Int) {
+  require passes_by(from, to, region), not region.is_empty(), 0 <= part <= whole, whole > 0
+
+  claim not (is_within(from.x, to.x, part, whole, region.low.x, region.high.x)
+    and is_within(from.y, to.y, part, whole, region.low.y, region.high.y)
+    and is_within(from.z, to.z, part, whole, region.low.z, region.high.z))
+}
+
+spec fn is_within(from: Int, to: Int, part: Int, whole: Int, low: Int, high: Int) -> Bool {
+  scaled = from * (whole - part) + to * part
+  low * units_per_cell * whole <= scaled <= (high + 1) * units_per_cell * whole
+}
