@@ -1,0 +1,89 @@
+// Grows a bolt one step at a time, and updates the field after each.
+
+import random { Rng }
+import ./distances { Distances }
+import ./field { Field }
+import ./leader { Leader, choose_step }
+import ./scene { BadScene, Scene }
+import ./space { Region, Space }
+import ./tree { Inside, Joint, Offset, Tree, middle_of, units_per_cell }
+
+// Why a bolt stopped growing.
+pub type Outcome =
+  | struck(Size)  // It reached the target at this position in the scene's list.
+  | fizzled       // There's nothing that draws it and that it can reach.
+  | out_of_segments
+
+// If the bolt struck a target, it did so with the tree's tip.
+pub data Growth { tree: Tree, outcome: Outcome }
+
+const target_potential = 1.0
+
+// How far a joint may be from the middle of its cell, along each axis.
+const jitter = units_per_cell * 35 / 100
+
+pub fn grow(scene: Scene) -> Growth fails BadScene {
+  claim if succeeds {
+    result.tree.space.obstacles == scene.obstacles
+      and result.tree.origin() == middle_of(scene.origin)
+  }
+
+  claim if succeeds and result.outcome is :struck(target) {
+    target < scene.targets.size
+      and scene.targets[target].has(result.tree.joints[result.tree.tip()].cell)
+  }
+
+  scene.check()
+  space = Space.new(scene.size, scene.obstacles)
+  var tree = Tree.new(space, scene.origin) else panic("the origin was checked")
+  outcome = grow_tree(edit tree, scene)
+  Growth { tree, outcome }
+}
+
+fn grow_tree(edit tree: Tree, scene: Scene) -> Outcome {
+  claim identical(tree.space, old tree.space) and tree.joints[0] == (old tree.joints)[0]
+  claim if result is :struck(target) {
+    target < scene.targets.size and scene.targets[target].has(tree.joints[tree.tip()].cell)
+  }
+
+  distances = Distances.new(tree.space, scene.origin)
+  reach = scene.targets.filter_map(target => distances.to(target)).min() else return :fizzled
+
+  var field = solve_field(tree, scene, reach)
+  var leader = Leader.new(F64(scene.branching)), rng = random.new(scene.seed)
+  loop {
+    for parent in leader.choose_movers(tree, field, edit rng) {
+      if scene.max_segments is some(limit) and tree.tip() >= limit { return :out_of_segments }
+
+      cell = choose_step(tree, field, parent, edit rng) else continue
+      offset = Offset { x: jittered(edit rng), y: jittered(edit rng), z: jittered(edit rng) }
+      if not tree.extend(Joint { cell, offset, parent }) { panic("the step was allowed") }
+      if scene.targets.find_where(target => target.has(cell)) is some(at) { return :struck(at) }
+
+      leader.add_tip(tree.tip())
+      field.hold(cell, 0.0)
+      field.relax_near(cell)
+    }
+
+    field.relax()
+  }
+}
+
+fn solve_field(tree: Tree, scene: Scene, reach: Int) -> Field {
+  var field = Field.new(tree.space, reach)
+  for target in scene.targets {
+    hold_region(edit field, tree.space, target, target_potential)
+  }
+
+  for joint in tree.joints { field.hold(joint.cell, 0.0) }
+  field.settle()
+  field
+}
+
+fn hold_region(edit field: Field, space: Space, region: Region, potential: F64) {
+  region.overlap(space.size.region()).each_cell(cell => {
+    if space.is_open(cell) { field.hold(cell, potential) }
+  })
+}
+
+fn jittered(edit rng: Rng) -> Inside { units_per_cell / 2 + rng.between(-jitter, jitter) }

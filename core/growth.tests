@@ -1,0 +1,108 @@
+import ./helpers { SmallRegion, box, cell, cells_of, spot }
+import ./space { Cell, GridSize }
+
+// A flat sky, with the ground as its target.
+fn sky() -> Scene {
+  Scene {
+    size: GridSize { x: 21, y: 20, z: 1 },
+    origin: cell(10, 19, 0),
+    targets: [box(cell(0, 0, 0), cell(20, 0, 0))],
+  }
+}
+
+fn Growth.fork_count(self) -> Int {
+  parents = @tree.joints[1..].map(joint => joint.parent)
+  parents.size - Set.of(parents).size
+}
+
+// The plain way to find every cell that has a path from the origin.
+fn flood(scene: Scene) -> List<Cell> {
+  open = cells_of(scene.size.region()).filter(at => not scene.obstacles.any(each => each.has(at)))
+  var found: List<Cell> = [scene.origin], next = 0
+  while next < found.size {
+    from = found[next]
+    for to in open {
+      gap = (to.x - from.x).abs() + (to.y - from.y).abs() + (to.z - from.z).abs()
+      if gap == 1 { _ = found.push_unique(to) }
+    }
+
+    next += 1
+  }
+
+  found
+}
+
+test "it strikes just when there's a way to a target" (
+  walls: List<SmallRegion>,
+  goals: List<SmallRegion>,
+  seed: u8,
+) {
+  origin = cell(0, 0, 0)
+  scene = Scene {
+    size: GridSize { x: 6, y: 5, z: 3 },
+    origin,
+    obstacles: walls.map(each => each.region()).filter(region => not region.has(origin)),
+    targets: goals.map(each => each.region()).filter(region => not region.has(origin)),
+    seed,
+  }
+
+  growth = grow(scene)
+  has_way = flood(scene).any(at => scene.targets.any(target => target.has(at)))
+  expect (growth.outcome is :struck(_)) == has_way
+  for joint in growth.tree.joints[..growth.tree.tip()] {
+    expect not scene.targets.any(target => target.has(joint.cell))
+  }
+}
+
+test "it follows the field through a maze, without filling it" {
+  walls = [
+    box(cell(0, 15, 0), cell(17, 15, 0)),
+    box(cell(3, 10, 0), cell(20, 10, 0)),
+    box(cell(0, 5, 0), cell(17, 5, 0)),
+  ]
+  growth = grow(Scene { ..sky(), obstacles: walls, branching: 0.0, seed: each(1, 2, 3) })
+  expect growth.outcome == :struck(0)
+  expect growth.tree.tip() < 90
+}
+
+test "the nearer of two targets is struck" {
+  targets = [spot(0, 0, 0), spot(16, 11, 0)]
+  expect grow(Scene { ..sky(), targets, seed: each(1, 2, 3) }).outcome == :struck(1)
+}
+
+test "more branching gives more forks" {
+  var forks = [0, 0, 0]
+  for at, branching in [0.0, 0.3, 1.0] {
+    for seed in 0..6 {
+      forks[at] += grow(Scene { ..sky(), branching: F32(branching), seed: u64(seed) }).fork_count()
+    }
+  }
+
+  expect forks[0] == 0 and 0 < forks[1] < forks[2]
+}
+
+test "the seed decides the shape" {
+  expect grow(sky()).tree.joints == grow(sky()).tree.joints
+  expect grow(sky()).tree.joints != grow(Scene { ..sky(), seed: 1 }).tree.joints
+}
+
+test "it gives up at the limit on segments, unless the last one strikes" {
+  whole = grow(sky()).tree
+  limit = each(0, 5, whole.tip() - 1, whole.tip())
+  growth = grow(Scene { ..sky(), max_segments: u32(limit) })
+  expect growth.tree.joints == whole.joints[..limit + 1]
+  expect growth.outcome == if limit == whole.tip() { :struck(0) } else { :out_of_segments }
+}
+
+test "a scene that makes no sense is refused" {
+  (far, here, inverted) = (spot(0, 5, 0), spot(10, 19, 0), box(cell(1, 1, 1), cell(1, 1, 0)))
+  expect grow(Scene { ..sky(), origin: cell(10, 20, 0) }) fails :origin_outside_grid
+  expect grow(Scene { ..sky(), size: GridSize { x: 21, y: 20, z: 0 } }) fails :origin_outside_grid
+  expect grow(Scene { ..sky(), obstacles: [far, here] }) fails :origin_in_obstacle(1)
+  expect grow(Scene { ..sky(), targets: [far, here] }) fails :origin_in_target(1)
+  expect grow(Scene { ..sky(), obstacles: [inverted] }) fails :inverted_obstacle(0)
+  expect grow(Scene { ..sky(), targets: [inverted] }) fails :inverted_target(0)
+  for branching in [F32(-0.1), F32(1.1), F32.nan()] {
+    expect grow(Scene { ..sky(), branching }) fails :branching_out_of_range
+  }
+}

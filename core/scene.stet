@@ -1,0 +1,53 @@
+// What the caller says about a bolt's surroundings and its shape.
+
+import ./space { Cell, GridSize, Region }
+
+pub data Scene {
+  size: GridSize,
+  origin: Cell,
+  // The bolt never enters these, even where they overlap something that draws it.
+  obstacles: List<Region> = [],
+  // The bolt stops growing as soon as it's in one of these.
+  targets: List<Region> = [],
+  // From 0, for a single channel, to 1, for a thicket.
+  branching: F32 = 0.5,
+  // The bolt gives up once it has this many segments.
+  max_segments: u32? = none,
+  // The same scene and seed always give the same bolt.
+  seed: u64 = 0,
+}
+
+// A case that holds a number gives the position of the item that's at fault.
+pub type BadScene =
+  | origin_outside_grid
+  | origin_in_obstacle(Size)
+  | origin_in_target(Size)
+  | inverted_obstacle(Size)
+  | inverted_target(Size)
+  | branching_out_of_range
+
+pub BadScene is Shown {
+  fn text(self) -> Text {
+    match self {
+      :origin_outside_grid => "the origin is outside the grid"
+      :origin_in_obstacle(at) => "the origin is in obstacle {at}"
+      :origin_in_target(at) => "the origin is in target {at}"
+      :inverted_obstacle(at) => "obstacle {at} has its low corner above its high one"
+      :inverted_target(at) => "target {at} has its low corner above its high one"
+      :branching_out_of_range => "the branching has to be from 0 to 1"
+    }
+  }
+}
+
+pub fn Scene.check(self) fails BadScene {
+  claim if succeeds {
+    every obstacle in @obstacles { not obstacle.is_empty() }
+  }
+
+  if not @size.region().has(@origin) { fail :origin_outside_grid }
+  if @obstacles.find_where(each => each.is_empty()) is some(at) { fail :inverted_obstacle(at) }
+  if @targets.find_where(each => each.is_empty()) is some(at) { fail :inverted_target(at) }
+  if @obstacles.find_where(each => each.has(@origin)) is some(at) { fail :origin_in_obstacle(at) }
+  if @targets.find_where(each => each.has(@origin)) is some(at) { fail :origin_in_target(at) }
+  if not 0.0 <= @branching <= 1.0 { fail :branching_out_of_range }
+}
