@@ -1,23 +1,20 @@
 // Grows a bolt one step at a time, and updates the field after each.
 
 import random { Rng }
-import ./distances { Distances }
-import ./field { Field }
 import ./leader { Leader, choose_step }
 import ./scene { BadScene, Scene }
-import ./space { Region, Space }
+import ./sources { Sources }
+import ./space { Space }
 import ./tree { Inside, Joint, Offset, Tree, middle_of, units_per_cell }
 
 // Why a bolt stopped growing.
 pub type Outcome =
   | struck(Size)  // It reached the target at this position in the scene's list.
-  | fizzled       // There's nothing that draws it and that it can reach.
+  | fizzled       // Nothing that it can reach draws it any more.
   | out_of_segments
 
 // If the bolt struck a target, it did so with the tree's tip.
 pub data Growth { tree: Tree, outcome: Outcome }
-
-const target_potential = 1.0
 
 // How far a joint may be from the middle of its cell, along each axis.
 const jitter = units_per_cell * 35 / 100
@@ -46,10 +43,8 @@ fn grow_tree(edit tree: Tree, scene: Scene) -> Outcome {
     target < scene.targets.size and scene.targets[target].has(tree.joints[tree.tip()].cell)
   }
 
-  distances = Distances.new(tree.space, scene.origin)
-  reach = scene.targets.filter_map(target => distances.to(target)).min() else return :fizzled
-
-  var field = solve_field(tree, scene, reach)
+  var sources = Sources.new(scene, tree.space) else return :fizzled
+  var field = sources.field_around(tree)
   var leader = Leader.new(F64(scene.branching)), rng = random.new(scene.seed)
   loop {
     for parent in leader.choose_movers(tree, field, edit rng) {
@@ -60,6 +55,15 @@ fn grow_tree(edit tree: Tree, scene: Scene) -> Outcome {
       if not tree.extend(Joint { cell, offset, parent }) { panic("the step was allowed") }
       if scene.targets.find_where(target => target.has(cell)) is some(at) { return :struck(at) }
 
+      if sources.discharge_at(cell) {
+        if sources.is_empty() { return :fizzled }
+
+        // The branch that got there takes over, so that the channel runs through the attractor.
+        leader.restart_from(tree.tip())
+        field = sources.field_around(tree)
+        break
+      }
+
       leader.add_tip(tree.tip())
       field.hold(cell, 0.0)
       field.relax_near(cell)
@@ -67,23 +71,6 @@ fn grow_tree(edit tree: Tree, scene: Scene) -> Outcome {
 
     field.relax()
   }
-}
-
-fn solve_field(tree: Tree, scene: Scene, reach: Int) -> Field {
-  var field = Field.new(tree.space, reach)
-  for target in scene.targets {
-    hold_region(edit field, tree.space, target, target_potential)
-  }
-
-  for joint in tree.joints { field.hold(joint.cell, 0.0) }
-  field.settle()
-  field
-}
-
-fn hold_region(edit field: Field, space: Space, region: Region, potential: F64) {
-  region.overlap(space.size.region()).each_cell(cell => {
-    if space.is_open(cell) { field.hold(cell, potential) }
-  })
 }
 
 fn jittered(edit rng: Rng) -> Inside { units_per_cell / 2 + rng.between(-jitter, jitter) }

@@ -1,5 +1,6 @@
 import ./helpers { SmallRegion, box, cell, cells_of, spot }
-import ./space { Cell, GridSize }
+import ./scene { Attractor }
+import ./space { Cell, GridSize, Region }
 
 // A flat sky, with the ground as its target.
 fn sky() -> Scene {
@@ -35,6 +36,7 @@ fn flood(scene: Scene) -> List<Cell> {
 test "it strikes just when there's a way to a target" (
   walls: List<SmallRegion>,
   goals: List<SmallRegion>,
+  lure: SmallRegion?,
   seed: u8,
 ) {
   origin = cell(0, 0, 0)
@@ -43,6 +45,7 @@ test "it strikes just when there's a way to a target" (
     origin,
     obstacles: walls.map(each => each.region()).filter(region => not region.has(origin)),
     targets: goals.map(each => each.region()).filter(region => not region.has(origin)),
+    attractors: if lure is some(drawn) { [Attractor { region: drawn.region() }] } else { [] },
     seed,
   }
 
@@ -68,6 +71,44 @@ test "it follows the field through a maze, without filling it" {
 test "the nearer of two targets is struck" {
   targets = [spot(0, 0, 0), spot(16, 11, 0)]
   expect grow(Scene { ..sky(), targets, seed: each(1, 2, 3) }).outcome == :struck(1)
+}
+
+fn Growth.runs_through(self, region: Region) -> Bool {
+  var id = @tree.tip()
+  while id > 0 and not region.has(@tree.joints[id].cell) { id = @tree.joints[id].parent }
+  id > 0
+}
+
+test "the channel runs through a row of strong attractors, and on to the target" {
+  attractors = [
+    Attractor { region: spot(18, 7, 0), strength: 1000.0 },
+    Attractor { region: spot(3, 14, 0), strength: 100_000.0 },
+  ]
+  growth = grow(Scene { ..sky(), attractors, seed: each(1, 2, 3) })
+  expect growth.outcome == :struck(0)
+  expect attractors.all(attractor => growth.runs_through(attractor.region))
+}
+
+test "a weak attractor is passed by when the target pulls harder" {
+  attractor = Attractor { region: spot(20, 7, 0), strength: 0.1 }
+  growth = grow(Scene { ..sky(), attractors: [attractor], seed: each(1, 2, 3) })
+  expect growth.outcome == :struck(0) and not growth.runs_through(attractor.region)
+}
+
+test "the stronger of two attractors comes first, however strong it is" {
+  (left, right) = (spot(2, 15, 0), spot(18, 15, 0))
+  strength = each(F32(100), F32.max_value())
+  attractors = [Attractor { region: left }, Attractor { region: right, strength }]
+  growth = grow(Scene { ..sky(), targets: [], attractors })
+  expect growth.tree.joints.any(joint => right.has(joint.cell))
+  expect left.has(growth.tree.joints[growth.tree.tip()].cell)
+  expect growth.outcome == :fizzled
+}
+
+test "an attractor that's walled off, or at the origin, changes nothing" {
+  walled = Scene { ..sky(), obstacles: [box(cell(1, 8, 0), cell(5, 12, 0))] }
+  attractors = [Attractor { region: each(spot(3, 10, 0), box(cell(0, 17, 0), cell(12, 19, 0))) }]
+  expect grow(Scene { ..walled, attractors }).tree.joints == grow(walled).tree.joints
 }
 
 test "more branching gives more forks" {
@@ -102,6 +143,18 @@ test "a scene that makes no sense is refused" {
   expect grow(Scene { ..sky(), targets: [far, here] }) fails :origin_in_target(1)
   expect grow(Scene { ..sky(), obstacles: [inverted] }) fails :inverted_obstacle(0)
   expect grow(Scene { ..sky(), targets: [inverted] }) fails :inverted_target(0)
+  expect grow(Scene {
+    ..sky(),
+    attractors: [Attractor { region: inverted }],
+  }) fails :inverted_attractor(0)
+
+  for strength in [F32(0), F32(-1), F32.infinity(), F32.nan()] {
+    expect grow(Scene {
+      ..sky(),
+      attractors: [Attractor { region: far, strength }],
+    }) fails :bad_strength(0)
+  }
+
   for branching in [F32(-0.1), F32(1.1), F32.nan()] {
     expect grow(Scene { ..sky(), branching }) fails :branching_out_of_range
   }

@@ -26,12 +26,15 @@ const step_discounts = [1.0, 0.82, 0.73]
 pub type Leader {
   branching: F64,
   tips: List<Size> = [],  // The ids of the joints that may still grow.
-  peak: F64 = 0.0,        // The strongest pull on a tip since the whole tree was last searched.
+  peak: F64 = 0.0,        // The strongest pull on a tip since the bolt last sprouted or restarted.
 }
 
 pub fn Leader.new(branching: F64) -> Leader { Leader { branching } }
 
 pub fn Leader.add_tip(edit self, id: Size) { @tips.push(id) }
+
+// Ends every other branch, so that the bolt goes on from this joint.
+pub fn Leader.restart_from(edit self, id: Size) { (@tips, @peak) = ([id], 0.0) }
 
 // Returns the tips that move in this round, which then stop being tips unless they fork. The
 // strongest always moves. Some joint has to have a step left.

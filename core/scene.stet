@@ -2,6 +2,15 @@
 
 import ./space { Cell, GridSize, Region }
 
+// Something that draws the bolt until the bolt touches it, and then lets it go on. A row of them
+// leads the bolt along a path.
+pub data Attractor {
+  region: Region,
+  // Its potential, where a target's is 1. It has to be above 0. The pull falls fast with distance,
+  // so think in powers of ten: a small attractor needs about 1,000 to outdo the ground beside it.
+  strength: F32 = 1.0,
+}
+
 pub data Scene {
   size: GridSize,
   origin: Cell,
@@ -9,6 +18,7 @@ pub data Scene {
   obstacles: List<Region> = [],
   // The bolt stops growing as soon as it's in one of these.
   targets: List<Region> = [],
+  attractors: List<Attractor> = [],
   // From 0, for a single channel, to 1, for a thicket.
   branching: F32 = 0.5,
   // The bolt gives up once it has this many segments.
@@ -24,6 +34,8 @@ pub type BadScene =
   | origin_in_target(Size)
   | inverted_obstacle(Size)
   | inverted_target(Size)
+  | inverted_attractor(Size)
+  | bad_strength(Size)
   | branching_out_of_range
 
 pub BadScene is Shown {
@@ -34,6 +46,8 @@ pub BadScene is Shown {
       :origin_in_target(at) => "the origin is in target {at}"
       :inverted_obstacle(at) => "obstacle {at} has its low corner above its high one"
       :inverted_target(at) => "target {at} has its low corner above its high one"
+      :inverted_attractor(at) => "attractor {at} has its low corner above its high one"
+      :bad_strength(at) => "attractor {at} needs a finite strength above 0"
       :branching_out_of_range => "the branching has to be from 0 to 1"
     }
   }
@@ -50,4 +64,9 @@ pub fn Scene.check(self) fails BadScene {
   if @obstacles.find_where(each => each.has(@origin)) is some(at) { fail :origin_in_obstacle(at) }
   if @targets.find_where(each => each.has(@origin)) is some(at) { fail :origin_in_target(at) }
   if not 0.0 <= @branching <= 1.0 { fail :branching_out_of_range }
+
+  for at, attractor in @attractors {
+    if attractor.region.is_empty() { fail :inverted_attractor(at) }
+    if not 0.0 < attractor.strength < F32.infinity() { fail :bad_strength(at) }
+  }
 }

@@ -1,0 +1,112 @@
+// When a bolt gives its light, and which frame gets it. Every time is in microseconds, and is
+// counted from the cue.
+
+// So many frames in so many seconds, such as 24 in 1, or 24,000 in 1,001. Neither may be 0.
+pub data FrameRate { frames: u32, seconds: u32 }
+
+// A return flash, which runs from the target back to the origin.
+pub data Flash {
+  // When it leaves the target, in microseconds after the cue.
+  delay: u32,
+  // How many microseconds it takes to fade at each place. It may be far less than a frame, or 0.
+  duration: u32,
+  // All the light that it gives, over the whole channel and all frames.
+  brightness: u32,
+}
+
+pub data Timing {
+  rate: FrameRate,
+  // The bolt stops growing just as this frame begins.
+  cue: i32,
+  // How many microseconds it takes to grow.
+  growth_time: u32,
+  // How many microseconds after the cue its branches have faded.
+  afterglow: u32,
+  // All the light that it gives apart from its flashes, over all its branches and all frames.
+  leader_brightness: u32,
+  // How many microseconds a flash takes to run the length of the channel.
+  travel_time: u32,
+  // These may be in any order, and may overlap.
+  flashes: List<Flash>,
+}
+
+// The time that a frame covers, which includes `from` but not `to`.
+pub data Window { from: i128, to: i128 } where from <= to
+
+type FrameNumber = Int where Int.min_value() <= it <= Int.max_value()
+
+const micros_per_second = 1_000_000
+
+// Gives each moment to exactly one frame.
+pub data Timeline { rate: FrameRate, cue: i32 } where rate.frames > 0 and rate.seconds > 0
+
+fn Timeline.start_of(self, frame: i128) -> i128 {
+  ((frame - @cue) * @rate.seconds * micros_per_second).floor_div(@rate.frames)
+}
+
+// A frame lasts until the next one starts, so nothing can fall between them.
+pub fn Timeline.window(self, frame: Int) -> Window {
+  Window { from: @start_of(frame), to: @start_of(i128(frame) + 1) }
+}
+
+pub fn Timeline.frame_at(self, time: Int) -> Int {
+  claim @window(result).from <= time < @window(result).to
+
+  frames = ((i128(time) + 1) * @rate.frames - 1).floor_div(i128(@rate.seconds) * micros_per_second)
+  Int(frames + @cue)
+}
+
+// Light that comes on at once, and fades evenly to nothing.
+pub data Pulse { start: Int, duration: Size, brightness: u32 }
+
+// Returns the light that it has yet to give at a time.
+fn Pulse.left_at(self, time: i128) -> Int {
+  claim 0 <= result <= @brightness
+
+  if time <= @start { return @brightness }
+
+  time_left = i128(@start) + @duration - time
+  if time_left <= 0 { return 0 }
+
+  Int(scaled(scaled(@brightness, time_left, @duration), time_left, @duration))
+}
+
+fn scaled(amount: i128, part: i128, whole: i128) -> i128 { amount * part / whole }
+
+// Returns the light that it gives in a window. It's a difference of whole numbers, and isn't
+// sampled or rounded itself, so the frames add up exactly.
+pub fn Pulse.within(self, window: Window) -> Int {
+  claim 0 <= result <= @brightness
+
+  @left_at(window.from) - @left_at(window.to)
+}
+
+// **No flash is lost or shown twice.** Any run of frames that covers a pulse adds up to its
+// brightness.
+pub proof fn frames_add_up(
+  pulse: Pulse,
+  timeline: Timeline,
+  first: FrameNumber,
+  last: FrameNumber,
+) {
+  require first <= last
+  require timeline.window(first).from <= pulse.start
+  require pulse.start + pulse.duration < timeline.window(last).to
+
+  claim light_in_frames(pulse, timeline, first, last) == pulse.brightness
+}
+
+spec fn light_in_frames(
+  pulse: Pulse,
+  timeline: Timeline,
+  first: FrameNumber,
+  last: FrameNumber,
+) -> Int {
+  decreases last - first
+  claim if first <= last {
+    result == pulse.left_at(timeline.window(first).from) - pulse.left_at(timeline.window(last).to)
+  }
+
+  earlier = if first < last { light_in_frames(pulse, timeline, first, last - 1) } else { 0 }
+  earlier + pulse.within(timeline.window(last))
+}
