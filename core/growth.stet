@@ -46,13 +46,15 @@ fn grow_tree(edit tree: Tree, scene: Scene) -> Outcome {
   var sources = Sources.new(scene, tree.space) else return :fizzled
   var field = sources.field_around(tree)
   var leader = Leader.new(F64(scene.branching)), rng = random.new(scene.seed)
+  var round: Size = 0
   loop {
+    round += 1
     for parent in leader.choose_movers(tree, field, edit rng) {
       if scene.max_segments is some(limit) and tree.tip() >= limit { return :out_of_segments }
 
       cell = choose_step(tree, field, parent, edit rng) else continue
       offset = Offset { x: jittered(edit rng), y: jittered(edit rng), z: jittered(edit rng) }
-      if not tree.extend(Joint { cell, offset, parent }) { panic("the step was allowed") }
+      if not tree.extend(Joint { cell, offset, parent, round }) { panic("the step was allowed") }
       if scene.targets.find_where(target => target.has(cell)) is some(at) { return :struck(at) }
 
       if sources.discharge_at(cell) {

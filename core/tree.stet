@@ -13,7 +13,12 @@ pub data Offset { x: Inside, y: Inside, z: Inside }
 pub type Inside = Int where 0 < it < units_per_cell
 
 // A place where the bolt bends, forks or ends. A segment leads to it from its parent.
-pub data Joint { cell: Cell, offset: Offset, parent: Size }
+pub data Joint {
+  cell: Cell,
+  offset: Offset,
+  parent: Size,
+  round: Size = 0,  // The round of growth that added it.
+}
 
 pub fn Joint.point(self) -> Point {
   Point {
@@ -115,6 +120,44 @@ pub fn Tree.ends(self, id: Size) -> (Point, Point) {
 
   joint = @joints[id]
   (@joints[joint.parent].point(), joint.point())
+}
+
+// The length of the segment that leads to a joint, which is 0 for the origin.
+pub fn Tree.length(self, id: Size) -> Size {
+  (from, to) = @ends(id)
+  from.distance_squared(to).isqrt()
+}
+
+// Whether a joint is on the way from the origin to `end`.
+pub spec fn leads_to(joints: [Joint], id: Int, end: Int) -> Bool {
+  decreases max(end, 0)
+
+  if not 0 <= id < end < joints.size { return id == end }
+
+  parent = joints[end].parent
+  parent < end and leads_to(joints, id, parent)
+}
+
+// Returns for each joint whether it's on the way from the origin to the tip.
+pub fn Tree.path_to_tip(self) -> List<Bool> {
+  claim result.size == @joints.size
+  claim every id in 0..@joints.size { result[id] == leads_to(@joints, id, @tip()) }
+
+  var is_on_path = List.filled(@joints.size, false), next = @tip()
+  for id in reverse 0..@joints.size {
+    invariant next < id or id == 0
+    invariant every done in id..@joints.size { is_on_path[done] == leads_to(@joints, done, @tip()) }
+    invariant every left in 0..id {
+      not is_on_path[left] and leads_to(@joints, left, @tip()) == leads_to(@joints, left, next)
+    }
+
+    if id == next {
+      is_on_path[id] = true
+      next = @joints[id].parent
+    }
+  }
+
+  is_on_path
 }
 
 // **Never in an obstacle.** Not one point of a line that passes by a region is in it or on it. The

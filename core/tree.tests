@@ -27,5 +27,7 @@ test "it grows and forks, but doesn't cut a corner, jump or close a loop" {
   expect not tree.extend(joint(1, 0, 0))
 
   expect tree.tip() == 3
+  expect tree.path_to_tip() == [true, true, false, true]
+  expect tree.length(0) == 0 and tree.length(2) == 1414
   expect tree.ends(2) == (Point { x: 1, y: 1999, z: 250 }, Point { x: 1001, y: 2999, z: 250 })
 }
