@@ -2,7 +2,8 @@
 
 import random { Rng }
 import ./leader { Leader, choose_step }
-import ./scene { BadScene, Scene }
+import ./problem { Problem }
+import ./scene { Scene }
 import ./sources { Sources }
 import ./space { Space }
 import ./tree { Inside, Joint, Offset, Tree, middle_of, units_per_cell }
@@ -19,7 +20,7 @@ pub data Growth { tree: Tree, outcome: Outcome }
 // How far a joint may be from the middle of its cell, along each axis.
 const jitter = units_per_cell * 35 / 100
 
-pub fn grow(scene: Scene) -> Growth fails BadScene {
+pub fn grow(scene: Scene) -> Growth fails Problem {
   claim if succeeds {
     result.tree.space.obstacles == scene.obstacles
       and result.tree.origin() == middle_of(scene.origin)

@@ -1,5 +1,6 @@
 // What the caller says about a bolt's surroundings and its shape.
 
+import ./problem { Problem }
 import ./space { Cell, GridSize, Region }
 
 // Something that draws the bolt until the bolt touches it, and then lets it go on. A row of them
@@ -27,33 +28,7 @@ pub data Scene {
   seed: u64 = 0,
 }
 
-// A case that holds a number gives the position of the item that's at fault.
-pub type BadScene =
-  | origin_outside_grid
-  | origin_in_obstacle(Size)
-  | origin_in_target(Size)
-  | inverted_obstacle(Size)
-  | inverted_target(Size)
-  | inverted_attractor(Size)
-  | bad_strength(Size)
-  | branching_out_of_range
-
-pub BadScene is Shown {
-  fn text(self) -> Text {
-    match self {
-      :origin_outside_grid => "the origin is outside the grid"
-      :origin_in_obstacle(at) => "the origin is in obstacle {at}"
-      :origin_in_target(at) => "the origin is in target {at}"
-      :inverted_obstacle(at) => "obstacle {at} has its low corner above its high one"
-      :inverted_target(at) => "target {at} has its low corner above its high one"
-      :inverted_attractor(at) => "attractor {at} has its low corner above its high one"
-      :bad_strength(at) => "attractor {at} needs a finite strength above 0"
-      :branching_out_of_range => "the branching has to be from 0 to 1"
-    }
-  }
-}
-
-pub fn Scene.check(self) fails BadScene {
+pub fn Scene.check(self) fails Problem {
   claim if succeeds {
     every obstacle in @obstacles { not obstacle.is_empty() }
   }

@@ -1,0 +1,140 @@
+import ./core/helpers { SmallRegion, box, cell }
+import ./core/space { GridSize }
+import ./core/timing { Flash, FrameRate }
+
+fn sky() -> Scene {
+  Scene {
+    size: GridSize { x: 15, y: 14, z: 1 },
+    origin: cell(7, 13, 0),
+    obstacles: [box(cell(5, 6, 0), cell(9, 7, 0))],
+    targets: [box(cell(0, 0, 0), cell(14, 0, 0))],
+    branching: 1.0,
+  }
+}
+
+// It grows for three frames. Its second flash lasts 50 microseconds, in the middle of frame 102.
+fn film() -> Timing {
+  Timing {
+    rate: FrameRate { frames: 25, seconds: 1 },
+    cue: 100,
+    growth_time: 120_000,
+    afterglow: 40_000,
+    leader_brightness: 100_000,
+    travel_time: 100,
+    flashes: [
+      Flash { delay: 0, duration: 1000, brightness: 900_000 },
+      Flash { delay: 100_000, duration: 50, brightness: 300_001 },
+    ],
+  }
+}
+
+fn Frame.flash(self) -> Int { @segments.sum(segment => segment.flash) }
+
+fn Bolt.all_frames(self) -> List<Frame> {
+  FrameRange { first, last } = @frame_range()
+  List.filled_by(last + 1 - first, at => @frame(first + at))
+}
+
+test "the bolt grows, strikes on cue, and flashes again between two frames" {
+  bolt = Bolt.new(sky(), film())
+  expect bolt.outcome() == :struck(0)
+  expect bolt.frame_range() == FrameRange { first: 97, last: 102 }
+
+  frames = bolt.all_frames()
+  expect frames.map(frame => frame.flash()) == [0, 0, 0, 900_000, 0, 300_001]
+  sizes = frames.map(frame => frame.segments.size)
+  expect 0 < sizes[0] < sizes[1] < sizes[2] < sizes[3] and sizes[4] == 0
+  expect frames.find_where(frame => frame.segments.any(segment => segment.to.y < 1000)) == 3
+}
+
+test "once the branches have faded, a flash shows one unbroken path to the target" {
+  bolt = Bolt.new(sky(), film())
+  path = bolt.frame(102).segments
+  expect path.size < bolt.frame(100).segments.size
+  for at, segment in path {
+    expect segment.flash > 0 and segment.parent == if at == 0 { none } else { at - 1 }
+  }
+
+  expect path[path.size - 1].to.y < 1000
+}
+
+test "a slow flash near the target is still joined to the origin" {
+  path = Bolt.new(sky(), Timing { ..film(), travel_time: 400_000 }).frame(101).segments
+  expect path[0].brightness == 0 and path[0].parent is none
+  expect path[path.size - 1].flash > 0
+}
+
+test "a bolt that misses glows, but never flashes" {
+  frames = Bolt.new(Scene { ..sky(), max_segments: 9 }, film()).all_frames()
+  expect frames.sum(frame => frame.brightness) == 100_000
+  expect frames.sum(frame => frame.flash()) == 0
+}
+
+test "a bolt with nothing to draw it stays dark" {
+  bolt = Bolt.new(Scene { ..sky(), targets: [] }, film())
+  expect bolt.outcome() == :fizzled
+  expect bolt.all_frames().all(frame => frame.segments.is_empty())
+}
+
+// Times are drawn as a u16, so that a bolt has few frames. The next test has the longest ones.
+data DrawnFlash { delay: u16, duration: u16, brightness: u32 }
+type Rate = u32 where 1 <= it <= 120
+
+test "at any rate, the frames add up to just the light that was asked for" (
+  frames: Rate,
+  cue: i32,
+  times: [u16; 3],
+  leader_brightness: u32,
+  drawn: List<DrawnFlash>,
+  wall: SmallRegion,
+  seed: u8,
+) {
+  origin = cell(0, 0, 0)
+  obstacles = [wall.region()].filter(region => not region.has(origin))
+  targets = [box(cell(4, 4, 0), cell(4, 4, 1))]
+  scene = Scene { size: GridSize { x: 5, y: 5, z: 2 }, origin, obstacles, targets, seed }
+  bolt = Bolt.new(scene, Timing {
+    rate: FrameRate { frames, seconds: 1 },
+    cue,
+    growth_time: times[0],
+    afterglow: times[1],
+    leader_brightness,
+    travel_time: times[2],
+    flashes: drawn.map(each => Flash {
+      delay: each.delay,
+      duration: each.duration,
+      brightness: each.brightness,
+    }),
+  })
+
+  all = bolt.all_frames()
+  flashed = all.sum(frame => frame.flash())
+  glowed = all.sum(frame => frame.brightness) - flashed
+  asked = (Int(leader_brightness), drawn.sum(each => Int(each.brightness)))
+  expect (glowed, flashed) == if bolt.outcome() is :struck(_) { asked } else { (0, 0) }
+
+  FrameRange { first, last } = bolt.frame_range()
+  for number in [Int.min_value(), first - 1, last + 1, Int.max_value()] {
+    expect bolt.frame(number).segments.is_empty()
+  }
+}
+
+test "the largest numbers add up too" {
+  most = u32.max_value()
+  timing = Timing {
+    rate: FrameRate { frames: 1, seconds: each(u32(2000), most) },
+    cue: each(i32.min_value(), i32.max_value()),
+    growth_time: most,
+    afterglow: most,
+    leader_brightness: most,
+    travel_time: most,
+    flashes: List.filled(3, Flash { delay: most, duration: most, brightness: most }),
+  }
+
+  expect Bolt.new(sky(), timing).all_frames().sum(frame => frame.brightness) == 4 * Int(most)
+}
+
+test "a frame rate with a 0 in it is refused" {
+  rate = each(FrameRate { frames: 0, seconds: 1 }, FrameRate { frames: 24, seconds: 0 })
+  expect Bolt.new(sky(), Timing { ..film(), rate }) fails :zero_in_frame_rate
+}
