@@ -4,6 +4,7 @@
 import ./core/glow { Portion, birth_of, is_on_channel, portions_of }
 import ./core/growth { Growth, Outcome, grow }
 import ./core/problem { Problem }
+import ./core/rig { Light, Rig }
 import ./core/scene { Scene }
 import ./core/segments { Segment, is_joined, segments_of }
 import ./core/timing { Timeline, Timing }
@@ -13,7 +14,9 @@ import ./core/tree { middle_of, passes_by }
 pub data Frame {
   // The segments that glow, and those that join them to the origin. Parents come first.
   segments: List<Segment>,
-  // The total of the segments' brightness.
+  // The lights that are on, in order of their ids.
+  lights: List<Light>,
+  // The total of the segments' brightness, and also of the lights'.
   brightness: Int,
 }
 
@@ -21,15 +24,24 @@ pub data Frame {
 pub data FrameRange { first: Int, last: Int }
 
 // A bolt that has been grown. It never changes, so several threads may ask it for frames at once.
-pub type Bolt { growth: Growth, portions: List<Portion>, timing: Timing, timeline: Timeline }
+pub type Bolt {
+  growth: Growth,
+  portions: List<Portion>,
+  timing: Timing,
+  timeline: Timeline,
+  rig: Rig,
+  max_lights: u32,
+}
+  claim @rig.homes.size <= @max_lights
   claim @portions.size == @growth.tree.joints.size
   claim every id in 0..@portions.size {
     if not is_on_channel(@growth, id) { @portions[id].flashes.is_empty() }
   }
 
 // Grows the whole bolt, which is nearly all of the work. Its shape depends only on the scene.
-export fn Bolt.new(scene: Scene, timing: Timing) -> Bolt fails Problem {
-  // The origin, the obstacles and the target that `frame` speaks of are the scene's.
+export fn Bolt.new(scene: Scene, timing: Timing, max_lights: u32) -> Bolt fails Problem {
+  // The limit, origin, obstacles and target that `frame` speaks of are the caller's.
+  claim if succeeds { result.max_lights == max_lights }
   claim if succeeds { result.growth.tree.origin() == middle_of(scene.origin) }
   claim if succeeds { result.growth.tree.space.obstacles == scene.obstacles }
   claim if succeeds and result.outcome() is :struck(target) {
@@ -38,10 +50,13 @@ export fn Bolt.new(scene: Scene, timing: Timing) -> Bolt fails Problem {
   }
 
   if timing.rate.frames == 0 or timing.rate.seconds == 0 { fail :zero_in_frame_rate }
+  if max_lights == 0 { fail :no_lights_allowed }
 
   growth = grow(scene)
   timeline = Timeline { rate: timing.rate, cue: timing.cue }
-  Bolt { portions: portions_of(growth), growth, timing, timeline }
+  portions = portions_of(growth)
+  rig = Rig.new(growth.tree, portions, max_lights)
+  Bolt { growth, portions, timing, timeline, rig, max_lights }
 }
 
 // Only a bolt that struck a target has return flashes.
@@ -80,16 +95,26 @@ export fn Bolt.frame(self, number: Int) -> Frame {
     if segment.flash != 0 { is_on_channel(@growth, segment.id) }
   }
 
+  // **Matching lights.** They're few enough, and give exactly the bolt's light.
+  claim result.lights.size <= @max_lights
+  claim result.lights.sum(light => light.brightness) == result.brightness
+  claim result.segments.sum(segment => segment.brightness) == result.brightness
+
+  // No light hides in an obstacle, and the sums don't balance by way of a negative brightness.
+  claim every light in result.lights {
+    every obstacle in tree.space.obstacles { passes_by(light.position, light.position, obstacle) }
+  }
+
+  claim every light in result.lights { light.brightness > 0 }
   claim every segment in result.segments { 0 <= segment.flash <= segment.brightness }
-  claim result.brightness == result.segments.sum(segment => segment.brightness)
 
   window = @timeline.window(number)
-  glows = List.filled_by(@portions.size, id => {
-    @portions[id].leader_light(birth_of(@growth.tree, id, @timing), @timing, window)
-  })
-
+  births = List.filled_by(@portions.size, id => birth_of(@growth.tree, id, @timing))
+  glows =
+    List.filled_by(@portions.size, id => @portions[id].leader_light(births[id], @timing, window))
   flashes = @portions.map(portion => portion.flash_light(@timing, window))
 
   segments = segments_of(@growth.tree, glows, flashes)
-  Frame { brightness: segments.sum(segment => segment.brightness), segments }
+  lights = @rig.lights(@growth.tree, segments, births.count(birth => birth < window.to))
+  Frame { brightness: segments.sum(segment => segment.brightness), segments, lights }
 }

@@ -1,6 +1,8 @@
+import math
 import ./core/helpers { SmallRegion, box, cell }
 import ./core/space { GridSize }
 import ./core/timing { Flash, FrameRate }
+import ./core/tree { Point }
 
 fn sky() -> Scene {
   Scene {
@@ -36,7 +38,7 @@ fn Bolt.all_frames(self) -> List<Frame> {
 }
 
 test "the bolt grows, strikes on cue, and flashes again between two frames" {
-  bolt = Bolt.new(sky(), film())
+  bolt = Bolt.new(sky(), film(), 4)
   expect bolt.outcome() == :struck(0)
   expect bolt.frame_range() == FrameRange { first: 97, last: 102 }
 
@@ -48,7 +50,7 @@ test "the bolt grows, strikes on cue, and flashes again between two frames" {
 }
 
 test "once the branches have faded, a flash shows one unbroken path to the target" {
-  bolt = Bolt.new(sky(), film())
+  bolt = Bolt.new(sky(), film(), 4)
   path = bolt.frame(102).segments
   expect path.size < bolt.frame(100).segments.size
   for at, segment in path {
@@ -59,19 +61,19 @@ test "once the branches have faded, a flash shows one unbroken path to the targe
 }
 
 test "a slow flash near the target is still joined to the origin" {
-  path = Bolt.new(sky(), Timing { ..film(), travel_time: 400_000 }).frame(101).segments
+  path = Bolt.new(sky(), Timing { ..film(), travel_time: 400_000 }, 4).frame(101).segments
   expect path[0].brightness == 0 and path[0].parent is none
   expect path[path.size - 1].flash > 0
 }
 
 test "a bolt that misses glows, but never flashes" {
-  frames = Bolt.new(Scene { ..sky(), max_segments: 9 }, film()).all_frames()
+  frames = Bolt.new(Scene { ..sky(), max_segments: 9 }, film(), 4).all_frames()
   expect frames.sum(frame => frame.brightness) == 100_000
   expect frames.sum(frame => frame.flash()) == 0
 }
 
 test "a bolt with nothing to draw it stays dark" {
-  bolt = Bolt.new(Scene { ..sky(), targets: [] }, film())
+  bolt = Bolt.new(Scene { ..sky(), targets: [] }, film(), 4)
   expect bolt.outcome() == :fizzled
   expect bolt.all_frames().all(frame => frame.segments.is_empty())
 }
@@ -88,12 +90,13 @@ test "at any rate, the frames add up to just the light that was asked for" (
   drawn: List<DrawnFlash>,
   wall: SmallRegion,
   seed: u8,
+  extra_lights: u8,
 ) {
   origin = cell(0, 0, 0)
   obstacles = [wall.region()].filter(region => not region.has(origin))
   targets = [box(cell(4, 4, 0), cell(4, 4, 1))]
   scene = Scene { size: GridSize { x: 5, y: 5, z: 2 }, origin, obstacles, targets, seed }
-  bolt = Bolt.new(scene, Timing {
+  timing = Timing {
     rate: FrameRate { frames, seconds: 1 },
     cue,
     growth_time: times[0],
@@ -105,8 +108,9 @@ test "at any rate, the frames add up to just the light that was asked for" (
       duration: each.duration,
       brightness: each.brightness,
     }),
-  })
+  }
 
+  bolt = Bolt.new(scene, timing, u32(extra_lights) + 1)
   all = bolt.all_frames()
   flashed = all.sum(frame => frame.flash())
   glowed = all.sum(frame => frame.brightness) - flashed
@@ -131,10 +135,53 @@ test "the largest numbers add up too" {
     flashes: List.filled(3, Flash { delay: most, duration: most, brightness: most }),
   }
 
-  expect Bolt.new(sky(), timing).all_frames().sum(frame => frame.brightness) == 4 * Int(most)
+  expect Bolt.new(sky(), timing, 4).all_frames().sum(frame => frame.brightness) == 4 * Int(most)
+}
+
+test "a light follows the growing bolt to its place, and then stays there" {
+  max_lights = each(u32(1), u32(5))
+  frames = Bolt.new(sky(), film(), max_lights).all_frames()
+  for frame in frames {
+    for light in frame.lights {
+      expect frame.segments.any(segment => segment.to == light.position)
+    }
+  }
+
+  (on_cue, later) = (frames[3].lights, frames[5].lights)
+  expect on_cue.size == max_lights and not later.is_empty()
+  for light in later { expect light.position == on_cue[light.id].position }
+}
+
+test "with lights to spare, each segment gets its own" {
+  frame = Bolt.new(sky(), film(), u32.max_value()).frame(100)
+  expect frame.lights.size == frame.segments.size
+  for segment in frame.segments {
+    expect frame.lights.any(
+      light => light.position == segment.to and light.brightness == segment.brightness
+    )
+  }
+}
+
+test "eight lights light a distant point much as the segments do" {
+  probe = each(Point { x: -8000, y: 0, z: 500 }, Point { x: 7000, y: 7000, z: 12_000 })
+  for frame in Bolt.new(sky(), film(), 8).all_frames() {
+    exact = math.sum_of(
+      frame.segments,
+      each => F64(each.brightness) / F64(probe.distance_squared(each.to)),
+    )
+    lit = math.sum_of(
+      frame.lights,
+      each => F64(each.brightness) / F64(probe.distance_squared(each.position)),
+    )
+    expect (lit - exact).abs() <= 0.1 * exact
+  }
+}
+
+test "a bolt needs at least one light" {
+  expect Bolt.new(sky(), film(), 0) fails :no_lights_allowed
 }
 
 test "a frame rate with a 0 in it is refused" {
   rate = each(FrameRate { frames: 0, seconds: 1 }, FrameRate { frames: 24, seconds: 0 })
-  expect Bolt.new(sky(), Timing { ..film(), rate }) fails :zero_in_frame_rate
+  expect Bolt.new(sky(), Timing { ..film(), rate }, 4) fails :zero_in_frame_rate
 }

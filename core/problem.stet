@@ -11,6 +11,7 @@ pub type Problem =
   | bad_strength(Size)
   | branching_out_of_range
   | zero_in_frame_rate
+  | no_lights_allowed
 
 pub Problem is Shown {
   fn text(self) -> Text {
@@ -24,6 +25,7 @@ pub Problem is Shown {
       :bad_strength(at) => "attractor {at} needs a finite strength above 0"
       :branching_out_of_range => "the branching has to be from 0 to 1"
       :zero_in_frame_rate => "neither part of the frame rate may be 0"
+      :no_lights_allowed => "at least one light has to be allowed, to carry the bolt's brightness"
     }
   }
 }

@@ -7,6 +7,8 @@ type Mark = Int where 0 <= it <= whole
 // A stretch of a scale from 0 to `whole`.
 pub data Share { from: Mark, to: Mark } where from <= to
 
+pub fn Share.width(self) -> Int { @to - @from }
+
 pub fn Share.is_empty(self) -> Bool { @from == @to }
 
 // Both ends are rounded, and not the width, so what one share loses its neighbor gains.
@@ -16,7 +18,7 @@ pub fn Share.of(self, amount: u32) -> u32 {
   u32(up_to(@to, amount) - up_to(@from, amount))
 }
 
-pub fn up_to(mark: Mark, amount: u32) -> Int { mark * amount / whole }
+fn up_to(mark: Mark, amount: u32) -> Int { mark * amount / whole }
 
 // Lays the weights end to end along the scale. If they're all 0, every share is empty.
 pub fn split(weights: [Size]) -> List<Share> {
