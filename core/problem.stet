@@ -1,6 +1,7 @@
-// Why a bolt was refused.
+// What can be wrong with the caller's input.
 
-// A case that holds a number gives the position of the item that's at fault.
+// Why a bolt was refused. A case that holds a number gives the position of the item that's at
+// fault.
 pub type Problem =
   | origin_outside_grid
   | origin_in_obstacle(Size)
@@ -29,3 +30,6 @@ pub Problem is Shown {
     }
   }
 }
+
+// Says what's wrong, in words for the artist.
+export fn describe(problem: Problem) -> Text { "{problem}" }

@@ -1,0 +1,221 @@
+// Checks the rules on what a C++ caller really gets, with geometry of its own.
+#include <algorithm>
+#include <array>
+#include <cmath>
+#include <cstdio>
+#include <cstdlib>
+#include <map>
+#include <random>
+#include <thread>
+
+#include "lightning.hpp"
+
+using namespace lightning;
+
+static std::string context;
+
+#define CHECK(condition)                                                             \
+  do {                                                                               \
+    if (!(condition)) {                                                              \
+      std::fprintf(stderr, "line %d, %s: %s\n", __LINE__, context.c_str(), #condition); \
+      std::exit(1);                                                                  \
+    }                                                                                \
+  } while (0)
+
+template <class T> static std::array<int64_t, 3> xyz(T value) { return {value.x, value.y, value.z}; }
+
+// Clips a line to the region's slab on each axis in turn, and sees whether anything is left.
+static bool touches(Point from, Point to, Region region) {
+  double enter = 0, leave = 1;
+  for (int axis = 0; axis < 3; axis++) {
+    const double start = xyz(from)[axis], step = xyz(to)[axis] - start;
+    const double low = xyz(region.low)[axis] * units_per_cell;
+    const double high = (xyz(region.high)[axis] + 1) * units_per_cell;
+    if (step == 0) {
+      if (start < low || start > high) return false;
+      continue;
+    }
+    const double a = (low - start) / step, b = (high - start) / step;
+    enter = std::max(enter, std::min(a, b));
+    leave = std::min(leave, std::max(a, b));
+  }
+  return enter <= leave;
+}
+
+// Checks the rules in every frame of a bolt, and over its whole life.
+static void check_bolt(const Scene &scene, const Timing &timing, uint32_t max_lights, const Bolt &bolt) {
+  const auto middle = [](int64_t cell) { return cell * units_per_cell + units_per_cell / 2; };
+  const Point origin{middle(scene.origin.x), middle(scene.origin.y), middle(scene.origin.z)};
+  std::map<int64_t, Segment> flashed;
+  int64_t all_glow = 0, all_flash = 0;
+
+  const FrameRange range = bolt.frame_range();
+  for (int64_t number = range.first - 1; number <= range.last + 1; number++) {
+    const Frame frame = bolt.frame(number);
+    int64_t from_segments = 0, from_lights = 0;
+    for (size_t at = 0; at < frame.segments.size(); at++) {
+      const Segment &segment = frame.segments[at];
+      CHECK(!segment.parent.is_some || size_t(segment.parent.value) < at);
+      CHECK(xyz(segment.from) == xyz(segment.parent.is_some ? frame.segments[segment.parent.value].to : origin));
+      for (Region obstacle : scene.obstacles) CHECK(!touches(segment.from, segment.to, obstacle));
+
+      if (segment.flash > 0) flashed[segment.id] = segment;
+      CHECK(segment.flash == 0 || number >= timing.cue);
+      from_segments += segment.brightness;
+      all_flash += segment.flash;
+      all_glow += segment.brightness - segment.flash;
+    }
+
+    CHECK(frame.lights.size() <= max_lights);
+    for (const Light &light : frame.lights) {
+      CHECK(light.id < max_lights && light.brightness > 0);
+      for (Region obstacle : scene.obstacles) CHECK(!touches(light.position, light.position, obstacle));
+      from_lights += light.brightness;
+    }
+    CHECK(from_lights == frame.brightness && from_segments == frame.brightness);
+  }
+
+  if (!bolt.has_struck()) {
+    CHECK(flashed.empty());
+    return;
+  }
+
+  // What flashed is one unbroken path from the origin into the target, and got all of the light.
+  Point end = origin;
+  for (const auto &[id, segment] : flashed) {
+    CHECK(xyz(segment.from) == xyz(end));
+    end = segment.to;
+  }
+  CHECK(touches(end, end, scene.targets.at(bolt.outcome().struck)));
+
+  for (const Flash &flash : timing.flashes) all_flash -= flash.brightness;
+  CHECK(all_flash == 0 && all_glow == timing.leader_brightness);
+}
+
+static Scene open_sky(uint16_t side) {
+  Scene scene;
+  scene.size = {side, side, side};
+  scene.origin = {side / 2, side - 1, side / 2};
+  scene.targets = {{{0, 0, 0}, {side, 0, side}}};
+  return scene;
+}
+
+static Timing two_flashes() {
+  Timing timing;
+  timing.cue = 1001;
+  timing.flashes = {{0, 30'000, 5'000'000}, {190'000, 20, 2'000'001}};
+  return timing;
+}
+
+static void random_scenes_keep_the_rules() {
+  int struck = 0, missed = 0;
+  for (unsigned seed = 0; seed < 2000; seed++) {
+    context = "random scene " + std::to_string(seed);
+    std::mt19937 random(seed);
+    const auto below = [&](int limit) { return int32_t(random() % limit); };
+
+    Scene scene;
+    scene.size = {uint16_t(1 + below(24)), uint16_t(1 + below(24)), uint16_t(1 + below(12))};
+    const auto any_cell = [&] { return Cell{below(scene.size.x), below(scene.size.y), below(scene.size.z)}; };
+    scene.origin = any_cell();
+
+    // Calls `add` with up to `count` boxes, none of which has the origin.
+    const auto scatter = [&](int count, int width, auto add) {
+      const Point origin{scene.origin.x * units_per_cell + 1, scene.origin.y * units_per_cell + 1,
+                         scene.origin.z * units_per_cell + 1};
+      while (count-- > 0) {
+        const Cell low = any_cell();
+        const Region box{low, {low.x + below(width), low.y + below(width), low.z + below(width)}};
+        if (!touches(origin, origin, box)) add(box);
+      }
+    };
+    scatter(below(300), 1 + below(4), [&](Region box) { scene.obstacles.push_back(box); });
+    scatter(below(4), 3, [&](Region box) { scene.targets.push_back(box); });
+    scatter(below(4), 3, [&](Region box) { scene.attractors.push_back({box, std::pow(10.f, below(61) - 30.f)}); });
+    scene.branching = below(11) / 10.f;
+    scene.seed = seed;
+    if (below(5) == 0) scene.max_segments = below(40);
+
+    Timing timing = two_flashes();
+    timing.rate = {uint32_t(1000 + below(60'000)), 1001};
+    timing.travel_time = below(200'000);
+    const uint32_t max_lights = 1 + below(20);
+
+    const Bolt bolt(scene, timing, max_lights);
+    check_bolt(scene, timing, max_lights, bolt);
+    (bolt.has_struck() ? struck : missed)++;
+  }
+  CHECK(struck > 500 && missed > 500);
+}
+
+static void a_large_grid_keeps_the_rules() {
+  context = "large grid";
+  Scene scene = open_sky(160);
+  scene.obstacles = {{{40, 70, 40}, {120, 75, 120}}};
+  scene.branching = 1;
+  const Bolt bolt(scene, two_flashes(), 16);
+  CHECK(bolt.has_struck());
+  check_bolt(scene, two_flashes(), 16, bolt);
+}
+
+static std::vector<int64_t> numbers_in(const Frame &frame) {
+  std::vector<int64_t> all;
+  for (const Segment &s : frame.segments) all.insert(all.end(), {s.id, s.to.x, s.to.y, s.to.z, s.brightness, s.flash});
+  for (const Light &l : frame.lights) all.insert(all.end(), {l.id, l.position.x, l.position.y, l.position.z, l.brightness});
+  return all;
+}
+
+// Each thread reads the shared bolt and grows a twin of its own, as a render farm's machines would.
+static void threads_get_the_same_frames_in_any_order() {
+  context = "threads";
+  const Bolt shared(open_sky(24), two_flashes(), 6);
+  const FrameRange range = shared.frame_range();
+  std::vector<std::vector<int64_t>> expected;
+  for (int64_t number = range.first; number <= range.last; number++) expected.push_back(numbers_in(shared.frame(number)));
+
+  std::vector<std::thread> threads;
+  for (unsigned seed = 0; seed < 4; seed++) {
+    threads.emplace_back([&, seed] {
+      Bolt grown(open_sky(24), two_flashes(), 6);
+      const Bolt twin = std::move(grown);
+      std::mt19937 random(seed);
+      for (int round = 0; round < 300; round++) {
+        const size_t at = random() % expected.size();
+        CHECK(numbers_in(shared.frame(range.first + at)) == expected[at]);
+        CHECK(numbers_in(twin.frame(range.first + at)) == expected[at]);
+      }
+    });
+  }
+  for (std::thread &thread : threads) thread.join();
+}
+
+template <class Error> static std::string error_from(const Scene &scene, size_t max_bytes = 0) {
+  try {
+    Bolt(scene, two_flashes(), 4, max_bytes);
+  } catch (const Error &error) {
+    return error.what();
+  }
+  return "";
+}
+
+static void errors_are_exceptions() {
+  context = "errors";
+  const Bolt earlier(open_sky(8), two_flashes(), 4);
+
+  Scene buried = open_sky(8);
+  buried.obstacles = {{{0, 1, 0}, {0, 1, 0}}, {buried.origin, buried.origin}};
+  CHECK(error_from<Refused>(buried) == "the origin is in obstacle 1");
+  CHECK(error_from<Refused>(Scene{}) == "the origin is outside the grid");
+  CHECK(error_from<std::bad_alloc>(open_sky(65535), 100 << 20) == std::bad_alloc().what());
+  CHECK(error_from<std::bad_alloc>(open_sky(100), 5 << 20) == std::bad_alloc().what());
+
+  check_bolt(open_sky(8), two_flashes(), 4, earlier);
+}
+
+int main() {
+  random_scenes_keep_the_rules();
+  a_large_grid_keeps_the_rules();
+  threads_get_the_same_frames_in_any_order();
+  errors_are_exceptions();
+  std::puts("The C++ tests passed.");
+}
