@@ -1,5 +1,5 @@
 #!/bin/sh
-# Builds the library for C++, and runs the C++ tests. It runs in the package's folder.
+# Builds the library for C++, and runs the C++ tests and the demo. It runs in the package's folder.
 set -eu
 
 stet build --lib c lightning.stet -o dist/c
@@ -12,3 +12,10 @@ compile() {
 
 compile tests
 dist/tests
+
+compile render
+rm -rf dist/frames
+dist/render dist/frames > dist/render.txt
+test "$(ls dist/frames | wc -l)" -eq 16
+grep -q '^frame 1011: 0 segments, 0 lights, brightness 0$' dist/render.txt
+grep -q '^frame 1012: .* brightness 2000000$' dist/render.txt
