@@ -8,7 +8,7 @@ import ./core/rig { Light, Rig }
 import ./core/scene { Scene }
 import ./core/segments { Segment, is_joined, segments_of }
 import ./core/timing { Timeline, Timing }
-import ./core/tree { middle_of, passes_by }
+import ./core/tree { is_inside, middle_of, passes_by }
 
 // All the light that a bolt gives from the start of one frame to the start of the next.
 pub data Frame {
@@ -46,7 +46,13 @@ export fn Bolt.new(scene: Scene, timing: Timing, max_lights: u32) -> Bolt fails 
   claim if succeeds { result.growth.tree.space.obstacles == scene.obstacles }
   claim if succeeds and result.outcome() is :struck(target) {
     tree = result.growth.tree
-    target < scene.targets.size and scene.targets[target].has(tree.joints[tree.tip()].cell)
+    target < scene.targets.size
+      and is_inside(tree.joints[tree.tip()].point(), scene.targets[target])
+  }
+
+  // An inverted obstacle would stop nothing, so it's never accepted.
+  claim if succeeds {
+    every obstacle in scene.obstacles { not obstacle.is_empty() }
   }
 
   if timing.rate.frames == 0 or timing.rate.seconds == 0 { fail :zero_in_frame_rate }
@@ -88,7 +94,9 @@ export fn Bolt.frame(self, number: Int) -> Frame {
 
   // **Only the path that reached a target flashes.**
   claim every segment in result.segments {
-    segment.id < tree.joints.size and segment.to == tree.joints[segment.id].point()
+    segment.id < tree.joints.size
+      and segment.from == tree.joints[tree.joints[segment.id].parent].point()
+      and segment.to == tree.joints[segment.id].point()
   }
 
   claim every segment in result.segments {

@@ -65,9 +65,10 @@ fn Pulse.left_at(self, time: i128) -> Int {
 
   if time <= @start { return @brightness }
 
-  time_left = i128(@start) + @duration - time
-  if time_left <= 0 { return 0 }
+  end = i128(@start) + @duration
+  if time >= end { return 0 }
 
+  time_left = end - time
   Int(scaled(scaled(@brightness, time_left, @duration), time_left, @duration))
 }
 
@@ -76,6 +77,7 @@ fn scaled(amount: i128, part: i128, whole: i128) -> i128 { amount * part / whole
 // Returns the light that it gives in a window. It's a difference of whole numbers, and isn't
 // sampled or rounded itself, so the frames add up exactly.
 pub fn Pulse.within(self, window: Window) -> Int {
+  claim never panics
   claim 0 <= result <= @brightness
 
   @left_at(window.from) - @left_at(window.to)

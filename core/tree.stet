@@ -45,6 +45,16 @@ spec fn is_beside(from: Int, to: Int, low: Int, high: Int) -> Bool {
   max(from, to) < low * units_per_cell or min(from, to) > (high + 1) * units_per_cell
 }
 
+pub spec fn is_inside(point: Point, region: Region) -> Bool {
+  is_between(point.x, region.low.x, region.high.x)
+    and is_between(point.y, region.low.y, region.high.y)
+    and is_between(point.z, region.low.z, region.high.z)
+}
+
+spec fn is_between(position: Int, low: Int, high: Int) -> Bool {
+  low * units_per_cell < position < (high + 1) * units_per_cell
+}
+
 // The joints are in the order that they grew. The first is the origin, and is its own parent.
 pub type Tree { pub readonly space: Space, pub readonly joints: List<Joint>, taken: List<Bool> }
   // **A tree.** Each joint hangs from an earlier one, and the branches never meet again.
