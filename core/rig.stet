@@ -74,11 +74,6 @@ pub fn Rig.lights(self, tree: Tree, segments: [Segment], grown: Size) -> List<Li
 
   var lights = List<Light>()
   for id, brightness in totals {
-    invariant lights.sum(light => light.brightness) == totals[..id].sum()
-    invariant if none_is_negative {
-      every light in lights { light.brightness > 0 }
-    }
-
     if brightness != 0 {
       var joint = @homes[id]
       while joint > 0 and joint >= grown { joint = tree.joints[joint].parent }

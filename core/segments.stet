@@ -94,6 +94,7 @@ fn with_ancestors(tree: Tree, is_lit: [Bool]) -> List<Bool> {
 
   var marks = copy is_lit
   for id in reverse 1..marks.size {
+    // Parents come before their children, so one pass from the end is enough.
     invariant every done in id..marks.size {
       if marks[done] { marks[tree.joints[done].parent] }
     }

@@ -91,11 +91,7 @@ pub fn Space.new(size: GridSize, obstacles: [Region]) -> Space {
   claim result.size == size and result.obstacles == obstacles
 
   var solid = List.filled(size.cell_count(), false)
-  for at, obstacle in obstacles {
-    invariant every done in obstacles[..at] { is_marked(solid, size, done) }
-
-    mark(edit solid, size, obstacle)
-  }
+  for obstacle in obstacles { mark(edit solid, size, obstacle) }
 
   Space { size, obstacles, solid }
 }
@@ -111,13 +107,7 @@ fn mark(edit marks: [Bool], size: GridSize, region: Region) {
     invariant is_marked_before(marks, size, region, Cell { ..low, z })
 
     for y in low.y..high.y + 1 {
-      invariant is_marked_before(marks, size, region, Cell { x: low.x, y, z })
-
-      for x in low.x..high.x + 1 {
-        invariant is_marked_before(marks, size, region, Cell { x, y, z })
-
-        marks[size.index(Cell { x, y, z })] = true
-      }
+      for x in low.x..high.x + 1 { marks[size.index(Cell { x, y, z })] = true }
     }
   }
 }

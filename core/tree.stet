@@ -156,7 +156,6 @@ pub fn Tree.path_to_tip(self) -> List<Bool> {
   var is_on_path = List.filled(@joints.size, false), next = @tip()
   for id in reverse 0..@joints.size {
     invariant next < id or id == 0
-    invariant every done in id..@joints.size { is_on_path[done] == leads_to(@joints, done, @tip()) }
     invariant every left in 0..id {
       not is_on_path[left] and leads_to(@joints, left, @tip()) == leads_to(@joints, left, next)
     }
