@@ -15,3 +15,14 @@ SPEC.md is a short brief, so these were decided without the owner.
 5. The lights' whole-number brightness adds up to exactly the bolt's.
 6. No flash is lost or shown twice, however short it is and whatever the frame rate.
 7. The same input gives the same frame, in whatever order I ask for the frames.
+
+## Other rules
+- An obstacle wins where it overlaps a target or an attractor, and a target wins over an attractor. So a solid thing that should be struck needs a target that sticks out of it.
+- The bolt stays in the grid, and can't slip between obstacles that touch at an edge or a corner.
+- It starts in the middle of the origin's cell, and ends somewhere inside the first cell of a target that it enters. If several targets share that cell, it has struck the first in the list.
+- When a branch touches an attractor, the other branches stop growing.
+- An attractor that holds the origin, or that can't be reached, is ignored. One that's weaker than the field around it pushes the bolt away.
+- With no target in reach, the bolt visits every attractor that it can, and then fizzles on the cue. If there are none, it has no segments and gives no light at all.
+- Branches glow until the afterglow ends. They may overlap a flash in time, but get none of its light.
+- A frame lists a dark segment only if that joins a glowing one to the origin. It leaves out a light that's off.
+- Allowing no lights is refused, since they couldn't add up to the bolt's brightness.

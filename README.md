@@ -1,3 +1,81 @@
 # Lightning on Cue
+A library for C++ that grows branching lightning through an electric field, and runs return flashes along the channel that reaches a target. For any frame it returns the glowing segments, and a few point lights that match them. Your program keeps the rendering and the files.
 
-A library for C++ that grows branching lightning through an electric field. SPEC.md describes it.
+## Build it, and run the demo
+```sh
+stet release lightning.stet --lib c -o dist/c
+cc -O2 -DSTET_HIDES_NOTHING -c dist/c/lightning_rt.c -o dist/lightning_rt.o
+c++ -std=c++17 -O2 -Idist/c -Ihosts/cpp hosts/cpp/render.cpp dist/lightning_rt.o dist/c/liblightning.a -pthread -o dist/render
+dist/render dist/frames
+```
+That writes 16 PPM pictures of a bolt that goes around a roof. test/hosts.sh builds and runs the C++ tests.
+
+## Call it
+Compile this in place of render.cpp. dist/c/lightning.h explains every field.
+```cpp
+#include <iostream>
+#include "lightning.hpp"
+
+int main() {
+  lightning::Scene scene;
+  scene.size = {64, 64, 64};
+  scene.origin = {32, 63, 32};
+  scene.targets = {{{0, 0, 0}, {63, 0, 63}}};               // The ground, as a box of cells.
+  scene.obstacles = {{{20, 20, 20}, {40, 24, 40}}};
+  scene.attractors = {{{{48, 40, 30}, {52, 44, 34}}, 100}};  // A box, and its strength.
+  scene.seed = 7;
+
+  lightning::Timing timing;
+  timing.rate = {24, 1};
+  timing.cue = 1010;  // It strikes as this frame begins.
+  // Each flash has a delay and a duration in microseconds, and a brightness.
+  timing.flashes = {{0, 60'000, 5'000'000}, {190'000, 200, 2'000'000}};
+
+  const lightning::Bolt bolt(scene, timing, 8);  // At most 8 lights. Bad input throws.
+  if (!bolt.has_struck()) std::cerr << "The bolt missed, so it won't flash.\n";
+
+  const lightning::FrameRange range = bolt.frame_range();
+  for (int64_t number = range.first; number <= range.last; number++) {
+    const lightning::Frame frame = bolt.frame(number);
+    std::cout << number << ": " << frame.segments.size() << " segments, " << frame.lights.size()
+              << " lights, brightness " << frame.brightness << '\n';
+  }
+}
+```
+- **Space.** You give boxes of cells. Positions come back in thousandths of a cell, for you to move into your world.
+- **Guiding.** A target ends the bolt. An attractor draws it until it's touched, and the bolt goes on from there. A weak one may be passed by, so to force a route, give each about 100 times the strength of the next, ending at about 1,000.
+- **Time.** A frame holds all the light from its start to the next frame's, so even the shortest flash is in one. Ask for frames in any order, from any thread. Changing the timing or the number of lights never changes the shape.
+- **Brightness** is an amount of light, in a unit of your choice. A flash's is its total over the whole channel and all frames. Use numbers in the millions, so that each segment's whole-number share is smooth.
+- **Lights** keep their ids from frame to frame, and don't move once the bolt has grown.
+
+Growing takes about 0.03 s on a grid of 64³ cells, 0.6 s on 128³ and 14 s on 256³, with about 14 bytes for each cell. Each attractor that's touched adds about half as much time again. A frame takes under a millisecond.
+
+## What's proved
+For every bolt that's accepted, and every frame that's returned:
+- Each segment starts at the origin, or at the end of an earlier segment in that frame.
+- No point of a segment, and no light, is in an obstacle or on its surface.
+- A segment only flashes if it's on the path from the origin to a point inside the target that was struck.
+- There are never more lights than you allowed. Each has a brightness above 0, and they add up to exactly the segments' total.
+
+Two steps of the rule that no flash is lost are proved as well. Shares that cover the channel add up to the flash's brightness, and the frames that a share falls in add up to that share, at any frame rate.
+
+## What's only tested
+- That all of a bolt's frames together hold exactly the light that you asked for, and that it strikes on cue.
+- That good input is accepted, that the bolt strikes whenever there's a way to a target, and that growing ends without a panic.
+- The field, against a plain solver, and how the bolt follows it and the attractors.
+- That the lights stay put, and light a distant point much as the segments do.
+- That the same input gives the same frames, in any order and on several threads.
+- The C++ wrapper. Its tests check the proved rules again on 2,000 random scenes and a large one.
+
+Indexes and arithmetic that aren't proved safe are checked as the library runs. In C++, a failed check while growing a bolt or making a frame throws `lightning::Stopped`, and a lack of memory throws `std::bad_alloc`.
+
+## Where things are
+| | |
+|-|-|
+| lightning.stet | What C++ calls, with the claims above |
+| core/space, distances, field, sources | The grid, and the electric field in it |
+| core/tree, leader, growth | The bolt's shape, and how it grows |
+| core/timing, shares, glow | Which segment gives how much light, and when |
+| core/segments, rig | A frame's segments and lights |
+| core/scene, problem | The input, and why it may be refused |
+| hosts/cpp/ | The wrapper lightning.hpp, the demo and the C++ tests |

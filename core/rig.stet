@@ -12,7 +12,7 @@ import ./tree { Point, Tree, passes_by }
 pub data Light {
   // It's the same in every frame, and is less than the number of lights allowed.
   id: Size,
-  // It's always on the bolt. It follows the growing bolt to its place, and then stays there.
+  // It follows the growing bolt to its place on it, and then stays there.
   position: Point,
   // The total brightness of the segments that it stands for. It's never 0.
   brightness: Int,

@@ -7,8 +7,8 @@ import ./space { Cell, GridSize, Region }
 // leads the bolt along a path.
 pub data Attractor {
   region: Region,
-  // Its potential, where a target's is 1. It has to be above 0. The pull falls fast with distance,
-  // so think in powers of ten: a small attractor needs about 1,000 to outdo the ground beside it.
+  // Its potential, where a target's is 1. It has to be above 0. Think in powers of ten: ten times
+  // the strength makes up for being farther off by about a quarter of the bolt's length.
   strength: F32 = 1.0,
 }
 
