@@ -43,7 +43,7 @@ int main() {
 }
 ```
 - **Space.** You give boxes of cells. Positions come back in thousandths of a cell, for you to move into your world.
-- **Guiding.** A target ends the bolt. An attractor draws it until it's touched, and the bolt goes on from there. A weak one may be passed by, so to force a route, give each about 100 times the strength of the next, ending at about 1,000.
+- **Guiding.** A target ends the bolt. An attractor draws it until it's touched, and the bolt goes on from there. Attractors can't force a route. The pull depends on distance as well as strength, so a near one may be taken before one that's 100 times as strong, and a weak one may be passed by. One in a dead end may be touched only by a branch, which doesn't flash. So look at the bolt that you get, and keep the scene and seed that you approve.
 - **Time.** A frame holds all the light from its start to the next frame's, so even the shortest flash is in one. Ask for frames in any order, from any thread. Changing the timing or the number of lights never changes the shape.
 - **Brightness** is an amount of light, in a unit of your choice. A flash's is its total over the whole channel and all frames. Use numbers in the millions, so that each segment's whole-number share is smooth.
 - **Lights** keep their ids from frame to frame, and don't move once the bolt has grown.

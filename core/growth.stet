@@ -61,7 +61,7 @@ fn grow_tree(edit tree: Tree, scene: Scene) -> Outcome {
       if sources.discharge_at(cell) {
         if sources.is_empty() { return :fizzled }
 
-        // The branch that got there takes over, so that the channel runs through the attractor.
+        // The branch that got there takes over, so the channel tends to run through the attractor.
         leader.restart_from(tree.tip())
         field = sources.field_around(tree)
         break

@@ -95,7 +95,23 @@ test "a weak attractor is passed by when the target pulls harder" {
   expect growth.outcome == :struck(0) and not growth.runs_through(attractor.region)
 }
 
-test "the stronger of two attractors comes first, however strong it is" {
+test "a near attractor may come before one that's 100 times as strong" {
+  (near, far) = (spot(4, 16, 0), spot(4, 2, 0))
+  attractors = [Attractor { region: far, strength: 1e9 }, Attractor { region: near, strength: 1e7 }]
+  joints = grow(Scene { ..sky(), attractors, seed: each(1, 2, 3) }).tree.joints
+  touches = joints.filter(joint => near.has(joint.cell) or far.has(joint.cell))
+  expect touches.map(joint => joint.cell) == [near.low, far.low]
+}
+
+test "an attractor in a dead end is touched, but the channel doesn't run through it" {
+  walls = [box(cell(0, 13, 0), cell(4, 13, 0)), box(cell(0, 15, 0), cell(4, 15, 0))]
+  lure = Attractor { region: spot(0, 14, 0), strength: 1e9 }
+  growth = grow(Scene { ..sky(), obstacles: walls, attractors: [lure], seed: each(1, 2, 3) })
+  expect growth.tree.joints.any(joint => lure.region.has(joint.cell))
+  expect growth.outcome == :struck(0) and not growth.runs_through(lure.region)
+}
+
+test "of two attractors that are equally far, the stronger comes first, however strong it is" {
   (left, right) = (spot(2, 15, 0), spot(18, 15, 0))
   strength = each(F32(100), F32.max_value())
   attractors = [Attractor { region: left }, Attractor { region: right, strength }]

@@ -3,12 +3,12 @@
 import ./problem { Problem }
 import ./space { Cell, GridSize, Region }
 
-// Something that draws the bolt until the bolt touches it, and then lets it go on. A row of them
-// leads the bolt along a path.
+// Something that draws the bolt until the bolt touches it, and then lets it go on. It doesn't force
+// a route: the bolt may take several in any order, or pass one by.
 pub data Attractor {
   region: Region,
-  // Its potential, where a target's is 1. It has to be above 0. Think in powers of ten: ten times
-  // the strength makes up for being farther off by about a quarter of the bolt's length.
+  // Its potential, where a target's is 1. It has to be above 0. Think in powers of ten, since the
+  // pull falls steeply with distance.
   strength: F32 = 1.0,
 }
 
