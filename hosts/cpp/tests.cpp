@@ -165,6 +165,55 @@ static std::vector<int64_t> numbers_in(const Frame &frame) {
   return all;
 }
 
+// FNV-1a, a number at a time.
+static void mix(uint64_t &hash, const std::vector<int64_t> &numbers) {
+  for (int64_t number : numbers) hash = (hash ^ uint64_t(number)) * 0x100000001b3;
+}
+
+// The shape and the light are hashed apart, so that a failure says which of them changed.
+static void check_shot(const char *name, const Scene &scene, const Timing &timing, uint64_t approved_shape,
+                       uint64_t approved_light) {
+  const Bolt bolt(scene, timing, 8);
+  uint64_t shape = 0xcbf29ce484222325, light = shape;
+  for (const Segment &s : bolt.frame(timing.cue).segments) {
+    mix(shape, {s.id, s.from.x, s.from.y, s.from.z, s.to.x, s.to.y, s.to.z});
+  }
+  const FrameRange range = bolt.frame_range();
+  for (int64_t number = range.first; number <= range.last; number++) {
+    mix(light, {number});
+    mix(light, numbers_in(bolt.frame(number)));
+  }
+
+  context = std::string(name) + ", with shape " + std::to_string(shape) + " and light " + std::to_string(light);
+  CHECK(shape == approved_shape);
+  CHECK(light == approved_light);
+}
+
+// If this fails, the change would alter shots that artists have signed off, so don't just paste in
+// the new numbers. Between them the shots set every field, so the wrapper can't drop one unnoticed.
+static void approved_shots_are_unchanged() {
+  Scene roofed = open_sky(64);
+  roofed.obstacles = {{{20, 20, 20}, {40, 24, 40}}};
+  roofed.attractors = {{{{48, 40, 30}, {52, 44, 34}}, 100}};
+  roofed.seed = 7;
+  check_shot("roofed", roofed, two_flashes(), 8309426810299819437u, 11378643931641704684u);
+
+  Scene guided = open_sky(64);
+  guided.attractors = {{{{11, 19, 31}, {13, 21, 33}}, 1e9f}, {{{11, 49, 31}, {13, 51, 33}}, 1e7f},
+                       {{{51, 49, 31}, {53, 51, 33}}, 1e5f}, {{{51, 14, 31}, {53, 16, 33}}, 1e3f}};
+  check_shot("guided", guided, two_flashes(), 3539391280036602651u, 987871651581034216u);
+
+  Scene thicket = open_sky(48);
+  thicket.size = {47, 48, 29};
+  thicket.branching = 1;
+  thicket.seed = 0xfedcba9876543210;
+  const Timing slow{{30'000, 1001}, -5, 400'000, 70'000, 80'000'000, 90'000, two_flashes().flashes};
+  check_shot("thicket", thicket, slow, 7667848400177649633u, 3010770389592213184u);
+
+  thicket.max_segments = 100;
+  check_shot("cut short", thicket, slow, 5366360374040975167u, 33691316573630455u);
+}
+
 // Each thread reads the shared bolt and grows a twin of its own, as a render farm's machines would.
 static void threads_get_the_same_frames_in_any_order() {
   context = "threads";
@@ -215,6 +264,7 @@ static void errors_are_exceptions() {
 int main() {
   random_scenes_keep_the_rules();
   a_large_grid_keeps_the_rules();
+  approved_shots_are_unchanged();
   threads_get_the_same_frames_in_any_order();
   errors_are_exceptions();
   std::puts("The C++ tests passed.");
