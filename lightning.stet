@@ -1,7 +1,7 @@
 // Grows branching lightning through an electric field, and gives its glow and lights frame by
 // frame.
 
-import ./core/glow { Portion, birth_of, is_on_channel, portions_of }
+import ./core/glow { Portion, birth_of, is_on_channel, portions_of, shares_out_all }
 import ./core/growth { Growth, Outcome, grow }
 import ./core/problem { Problem }
 import ./core/rig { Light, Rig }
@@ -37,6 +37,8 @@ pub type Bolt {
   claim every id in 0..@portions.size {
     if not is_on_channel(@growth, id) { @portions[id].flashes.is_empty() }
   }
+  claim shares_out_all(@portions, @growth)
+  claim if @growth.outcome is :struck(_) { @growth.tree.tip() > 0 }
 
 // Grows the whole bolt, which is nearly all of the work. Its shape depends only on the scene.
 export fn Bolt.new(scene: Scene, timing: Timing, max_lights: u32) -> Bolt fails Problem {

@@ -14,10 +14,38 @@ pub fn portions_of(growth: Growth) -> List<Portion> {
     if not is_on_channel(growth, id) { result[id].flashes.is_empty() }
   }
 
+  claim shares_out_all(result, growth)
+
   tree = growth.tree
   leader = split(leader_weights(tree))
   flashes = split(channel_weights(growth))
-  List.filled_by(tree.joints.size, id => Portion { leader: leader[id], flashes: flashes[id] })
+  portions =
+    List.filled_by(tree.joints.size, id => Portion { leader: leader[id], flashes: flashes[id] })
+
+  prove every amount: u32 {
+    portions.sum(portion => portion.leader.of(amount)) == leader.sum(share => share.of(amount))
+  }
+
+  prove every amount: u32 {
+    portions.sum(portion => portion.flashes.of(amount)) == flashes.sum(share => share.of(amount))
+  }
+
+  portions
+}
+
+// Whether the segments get all of the leader's light between them, and all of each flash's if the
+// bolt struck. The origin has no segment, so it gets none.
+pub spec fn shares_out_all(portions: [Portion], growth: Growth) -> Bool {
+  has_segments = growth.tree.tip() > 0
+  has_channel = has_segments and growth.outcome is :struck(_)
+  portions.size > 0
+    and portions[0].leader.is_empty()
+    and portions[0].flashes.is_empty()
+    and every amount: u32 {
+      portions.sum(portion => portion.leader.of(amount)) == (if has_segments { amount } else { 0 })
+        and portions.sum(portion => portion.flashes.of(amount))
+          == (if has_channel { amount } else { 0 })
+    }
 }
 
 // Whether a joint is on the path that reached a target.
@@ -27,6 +55,10 @@ pub spec fn is_on_channel(growth: Growth, id: Int) -> Bool {
 
 // A flash is equally bright all along the channel.
 fn channel_weights(growth: Growth) -> List<Size> {
+  claim result.size == growth.tree.joints.size and result[0] == 0
+  claim every id in 1..result.size { (result[id] > 0) == is_on_channel(growth, id) }
+  claim (result.sum() > 0) == (growth.outcome is :struck(_) and growth.tree.tip() > 0)
+
   tree = growth.tree
   has_struck = growth.outcome is :struck(_)
   is_on_path = tree.path_to_tip()
@@ -39,8 +71,17 @@ fn channel_weights(growth: Growth) -> List<Size> {
 
 // A branch is brighter the more that it feeds, so it tapers toward its tips.
 fn leader_weights(tree: Tree) -> List<Size> {
+  claim result.size == tree.joints.size and result[0] == 0
+  claim every id in 1..result.size { result[id] > 0 }
+  claim (result.sum() > 0) == (tree.tip() > 0)
+
   var fed = List.filled(tree.joints.size, 1)
-  for id in reverse 1..tree.joints.size { fed[tree.joints[id].parent] += fed[id] }
+  for id in reverse 1..tree.joints.size {
+    invariant every count in fed { count >= 1 }
+
+    fed[tree.joints[id].parent] += fed[id]
+  }
+
   List.filled_by(tree.joints.size, id => (tree.length(id).pow(2) * fed[id]).isqrt())
 }
 

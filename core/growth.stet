@@ -27,7 +27,8 @@ pub fn grow(scene: Scene) -> Growth fails Problem {
   }
 
   claim if succeeds and result.outcome is :struck(target) {
-    target < scene.targets.size
+    result.tree.tip() > 0
+      and target < scene.targets.size
       and scene.targets[target].has(result.tree.joints[result.tree.tip()].cell)
   }
 
@@ -41,7 +42,9 @@ pub fn grow(scene: Scene) -> Growth fails Problem {
 fn grow_tree(edit tree: Tree, scene: Scene) -> Outcome {
   claim identical(tree.space, old tree.space) and tree.joints[0] == (old tree.joints)[0]
   claim if result is :struck(target) {
-    target < scene.targets.size and scene.targets[target].has(tree.joints[tree.tip()].cell)
+    tree.tip() > 0
+      and target < scene.targets.size
+      and scene.targets[target].has(tree.joints[tree.tip()].cell)
   }
 
   var sources = Sources.new(scene, tree.space) else return :fizzled

@@ -28,6 +28,9 @@ pub fn split(weights: [Size]) -> List<Share> {
   }
 
   claim if weights.sum() > 0 { reaches(result, whole) }
+  claim every amount: u32 {
+    result.sum(share => share.of(amount)) == if weights.sum() > 0 { amount } else { 0 }
+  }
 
   total = weights.sum()
   var shares = List<Share>(), done = 0, from: Mark = 0
@@ -39,6 +42,13 @@ pub fn split(weights: [Size]) -> List<Share> {
     to = if weight == 0 { from } else { Int(i128(done) * whole / total) }
     shares.push(Share { from, to })
     from = to
+  }
+
+  prove from == if total > 0 { whole } else { 0 }
+  prove every amount: u32 {
+    shares.sum(share => share.of(amount)) == from * amount / whole
+  } by {
+    shares_add_up(shares, from, amount)
   }
 
   shares

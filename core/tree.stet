@@ -134,6 +134,8 @@ pub fn Tree.ends(self, id: Size) -> (Point, Point) {
 
 // The length of the segment that leads to a joint, which is 0 for the origin.
 pub fn Tree.length(self, id: Size) -> Size {
+  claim (result == 0) == (id == 0)
+
   (from, to) = @ends(id)
   from.distance_squared(to).isqrt()
 }
