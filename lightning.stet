@@ -1,13 +1,18 @@
 // Grows branching lightning through an electric field, and gives its glow and lights frame by
 // frame.
 
-import ./core/glow { Portion, birth_of, is_on_channel, portions_of, shares_out_all }
+part laws
+
+import ./core/glow {
+  Portion, birth_of, flashes_are_on_time, flashes_due, flashes_join, is_on_channel, portions_of,
+  shares_out_all,
+}
 import ./core/growth { Growth, Outcome, grow }
 import ./core/problem { Problem }
 import ./core/rig { Light, Rig }
 import ./core/scene { Scene }
 import ./core/segments { Segment, is_joined, segments_of }
-import ./core/timing { Timeline, Timing }
+import ./core/timing { FrameNumber, Timeline, Timing, Window, start_of_frame }
 import ./core/tree { is_inside, middle_of, passes_by }
 
 // All the light that a bolt gives from the start of one frame to the start of the next.
@@ -19,6 +24,9 @@ pub data Frame {
   // The total of the segments' brightness, and also of the lights'.
   brightness: Int,
 }
+
+// The part of a frame's brightness that comes from return flashes.
+pub spec fn flash_in(frame: Frame) -> Int { frame.segments.sum(segment => segment.flash) }
 
 // A run of frames, which includes both `first` and `last`.
 pub data FrameRange { first: Int, last: Int }
@@ -32,6 +40,7 @@ pub type Bolt {
   rig: Rig,
   max_lights: u32,
 }
+  claim @timeline.rate == @timing.rate and @timeline.cue == @timing.cue
   claim @rig.homes.size <= @max_lights
   claim @portions.size == @growth.tree.joints.size
   claim every id in 0..@portions.size {
@@ -42,8 +51,8 @@ pub type Bolt {
 
 // Grows the whole bolt, which is nearly all of the work. Its shape depends only on the scene.
 export fn Bolt.new(scene: Scene, timing: Timing, max_lights: u32) -> Bolt fails Problem {
-  // The limit, origin, obstacles and target that `frame` speaks of are the caller's.
-  claim if succeeds { result.max_lights == max_lights }
+  // The timing, limit, origin, obstacles and target that `frame` speaks of are the caller's.
+  claim if succeeds { result.timing == timing and result.max_lights == max_lights }
   claim if succeeds { result.growth.tree.origin() == middle_of(scene.origin) }
   claim if succeeds { result.growth.tree.space.obstacles == scene.obstacles }
   claim if succeeds and result.outcome() is :struck(target) {
@@ -72,9 +81,21 @@ export fn Bolt.outcome(self) -> Outcome { @growth.outcome }
 
 // Every frame outside this range is empty.
 export fn Bolt.frame_range(self) -> FrameRange {
+  spec from = start_of_frame(@timing.rate, @timing.cue, result.first)
+  spec to = start_of_frame(@timing.rate, @timing.cue, result.last + 1)
+
+  claim result.first <= result.last
+  claim from <= -Int(@timing.growth_time) and @timing.afterglow < to
+  claim if @outcome() is :struck(_) {
+    every flash in @timing.flashes { flash.end(@timing.travel_time) < to }
+  }
+
   var end = Int(@timing.afterglow)
   if @outcome() is :struck(_) {
-    for flash in @timing.flashes {
+    for at, flash in @timing.flashes {
+      invariant end >= @timing.afterglow
+      invariant every done in @timing.flashes[..at] { done.end(@timing.travel_time) <= end }
+
       end = max(end, Int(flash.delay) + @timing.travel_time + flash.duration)
     }
   }
@@ -85,6 +106,8 @@ export fn Bolt.frame_range(self) -> FrameRange {
 // Returns any frame, in any order. A flash that falls between two frames is in the earlier one.
 export fn Bolt.frame(self, number: Int) -> Frame {
   spec tree = @growth.tree
+  spec from = start_of_frame(@timing.rate, @timing.cue, number)
+  spec to = start_of_frame(@timing.rate, @timing.cue, number + 1)
 
   // **A tree joined to its origin.**
   claim is_joined(result.segments, tree.origin())
@@ -105,6 +128,12 @@ export fn Bolt.frame(self, number: Int) -> Frame {
     if segment.flash != 0 { is_on_channel(@growth, segment.id) }
   }
 
+  // **Each flash is in the frames that it falls in.** laws.stet adds up a run of frames.
+  claim flash_in(result) == flashes_due(@portions, @timing, @timeline.window(number))
+  claim if @outcome() is :struck(_) {
+    @timing.flashes_within(from, to) <= flash_in(result) <= @timing.flashes_touching(from, to)
+  }
+
   // **Matching lights.** They're few enough, and give exactly the bolt's light.
   claim result.lights.size <= @max_lights
   claim result.lights.sum(light => light.brightness) == result.brightness
@@ -123,6 +152,9 @@ export fn Bolt.frame(self, number: Int) -> Frame {
   glows =
     List.filled_by(@portions.size, id => @portions[id].leader_light(births[id], @timing, window))
   flashes = @portions.map(portion => portion.flash_light(@timing, window))
+
+  prove flashes.sum() == flashes_due(@portions, @timing, window)
+  proof if @outcome() is :struck(_) { flashes_are_on_time(@portions, @timing, window) }
 
   segments = segments_of(@growth.tree, glows, flashes)
   lights = @rig.lights(@growth.tree, segments, births.count(birth => birth < window.to))

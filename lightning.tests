@@ -32,11 +32,6 @@ fn film() -> Timing {
 
 fn Frame.flash(self) -> Int { @segments.sum(segment => segment.flash) }
 
-fn Bolt.all_frames(self) -> List<Frame> {
-  FrameRange { first, last } = @frame_range()
-  List.filled_by(last + 1 - first, at => @frame(first + at))
-}
-
 test "the bolt grows, strikes on cue, and flashes again between two frames" {
   bolt = Bolt.new(sky(), film(), 4)
   expect bolt.outcome() == :struck(0)
@@ -121,6 +116,36 @@ test "at any rate, the frames add up to just the light that was asked for" (
   for number in [Int.min_value(), first - 1, last + 1, Int.max_value()] {
     expect bolt.frame(number).segments.is_empty()
   }
+}
+
+test "a flash on the edge of a frame is in just that frame" {
+  (delay, number) = each((u32(39_999), 100), (u32(40_000), 101), (u32(79_999), 101))
+  timing = Timing {
+    ..film(),
+    travel_time: 0,
+    flashes: [Flash { delay, duration: 0, brightness: 1 }],
+  }
+
+  bolt = Bolt.new(sky(), timing, 4)
+  for other in 98..104 { expect bolt.frame(other).flash() == Int(other == number) }
+}
+
+test "frames that are shorter than a microsecond add up too" {
+  timing = Timing {
+    ..film(),
+    rate: FrameRate { frames: 3_500_000, seconds: 1 },
+    growth_time: 9,
+    afterglow: 2,
+    travel_time: 5,
+    flashes: [
+      Flash { delay: 7, duration: 3, brightness: 1001 },
+      Flash { delay: 0, duration: 0, brightness: 20 },
+    ],
+  }
+
+  frames = Bolt.new(sky(), timing, 4).all_frames()
+  expect frames.sum(frame => frame.flash()) == 1021
+  expect frames.sum(frame => frame.brightness) == 101_021
 }
 
 test "the largest numbers add up too" {

@@ -104,6 +104,7 @@ pub fn Portion.leader_light(self, birth: Int, timing: Timing, window: Window) ->
 pub fn Portion.flash_light(self, timing: Timing, window: Window) -> Int {
   claim result >= 0
   claim if @flashes.is_empty() { result == 0 }
+  claim result == @flashes_due(timing, window)
 
   if @flashes.is_empty() { return 0 }
 
@@ -113,9 +114,80 @@ pub fn Portion.flash_light(self, timing: Timing, window: Window) -> Int {
 // The shares lie along the channel from the origin to the target, so what's left of the scale is
 // how far a flash has to travel.
 fn Portion.pulse_of(self, flash: Flash, travel_time: u32) -> Pulse {
+  claim never panics
+  claim flash.delay <= result.start and result.start + result.duration <= flash.end(travel_time)
+  claim result.brightness == @flashes.of(flash.brightness)
+
   Pulse {
     start: flash.delay + (whole - @flashes.to) * travel_time / whole,
     duration: flash.duration,
     brightness: @flashes.of(flash.brightness),
   }
+}
+
+// The light that the flashes give a segment in a window, which may cover many frames.
+pub spec fn Portion.flashes_due(self, timing: Timing, window: Window) -> Int {
+  timing.flashes.sum(flash => @pulse_of(flash, timing.travel_time).within(window))
+}
+
+// The same, for all of a bolt's segments.
+pub spec fn flashes_due(portions: [Portion], timing: Timing, window: Window) -> Int {
+  portions.sum(portion => portion.flashes_due(timing, window))
+}
+
+// Two windows that meet get just the light of the one that covers both.
+pub proof fn flashes_join(portions: [Portion], timing: Timing, early: Window, late: Window) {
+  require early.to == late.from
+
+  spec both = Window { from: early.from, to: late.to }
+
+  claim flashes_due(portions, timing, both)
+    == flashes_due(portions, timing, early) + flashes_due(portions, timing, late)
+
+  prove every portion in portions {
+    portion.flashes_due(timing, both)
+      == portion.flashes_due(timing, early) + portion.flashes_due(timing, late)
+  }
+}
+
+// A window gets all of each flash that's within it, and none of one that doesn't touch it.
+pub proof fn flashes_are_on_time(portions: [Portion], timing: Timing, window: Window) {
+  require every amount: u32 {
+    portions.sum(portion => portion.flashes.of(amount)) == amount
+  }
+
+  claim timing.flashes_within(window.from, window.to) <= flashes_due(portions, timing, window)
+  claim flashes_due(portions, timing, window) <= timing.flashes_touching(window.from, window.to)
+
+  sum_by_rows_or_columns(
+    portions,
+    timing.flashes,
+    (portion, flash) => portion.pulse_of(flash, timing.travel_time).within(window),
+    portion => portion.flashes_due(timing, window),
+    flash => one_flash_due(portions, flash, timing.travel_time, window),
+  )
+
+  prove every flash in timing.flashes {
+    due = one_flash_due(portions, flash, timing.travel_time, window)
+    0 <= due <= flash.brightness
+      and (if window.from <= flash.delay and flash.end(timing.travel_time) < window.to {
+        due == flash.brightness
+      })
+      and (if window.to <= flash.delay or flash.end(timing.travel_time) < window.from { due == 0 })
+  } by {
+    one_flash_is_on_time(portions, flash, timing.travel_time, window)
+  }
+}
+
+spec fn one_flash_due(portions: [Portion], flash: Flash, travel_time: u32, window: Window) -> Int {
+  portions.sum(portion => portion.pulse_of(flash, travel_time).within(window))
+}
+
+proof fn one_flash_is_on_time(portions: [Portion], flash: Flash, travel_time: u32, window: Window) {
+  spec due = one_flash_due(portions, flash, travel_time, window)
+  spec all = portions.sum(portion => portion.flashes.of(flash.brightness))
+
+  claim 0 <= due <= all
+  claim if window.from <= flash.delay and flash.end(travel_time) < window.to { due == all }
+  claim if window.to <= flash.delay or flash.end(travel_time) < window.from { due == 0 }
 }

@@ -30,6 +30,7 @@ pub spec fn is_joined(segments: [Segment], origin: Point) -> Bool {
 // give the light from the leader and from the flashes, by id.
 pub fn segments_of(tree: Tree, glows: [Int], flashes: [Int]) -> List<Segment> {
   require glows.size == tree.joints.size, flashes.size == tree.joints.size
+  proved require every id in 0..glows.size { glows[id] >= 0 and flashes[id] >= 0 }
 
   claim is_joined(result, tree.origin())
   claim every segment in result { is_true_to(segment, tree, glows, flashes) }
@@ -39,6 +40,7 @@ pub fn segments_of(tree: Tree, glows: [Int], flashes: [Int]) -> List<Segment> {
 
   // No light is left out, or listed twice.
   claim result.sum(segment => segment.brightness) == glows[1..].sum() + flashes[1..].sum()
+  claim result.sum(segment => segment.flash) == flashes[1..].sum()
 
   is_shown = with_ancestors(tree, List.filled_by(glows.size, id => glows[id] + flashes[id] != 0))
   var segments = List<Segment>(), positions: List<Size?> = [none]
@@ -54,6 +56,7 @@ pub fn segments_of(tree: Tree, glows: [Int], flashes: [Int]) -> List<Segment> {
 
     invariant segments.sum(segment => segment.brightness)
       == glows[1..id].sum() + flashes[1..id].sum()
+    invariant segments.sum(segment => segment.flash) == flashes[1..id].sum()
 
     positions.push(if is_shown[id] { segments.size } else { none })
     if is_shown[id] {

@@ -30,10 +30,41 @@ pub data Timing {
   flashes: List<Flash>,
 }
 
+// When a frame begins, rounded down to a microsecond. It's only for claims, which take it from the
+// caller's own rate and cue.
+pub spec fn start_of_frame(rate: FrameRate, cue: Int, frame: Int) -> Int {
+  if rate.frames == 0 {
+    0
+  } else {
+    ((frame - cue) * rate.seconds * 1_000_000).floor_div(rate.frames)
+  }
+}
+
+// All the light of the flashes that begin and end between two times.
+pub spec fn Timing.flashes_within(self, from: Int, to: Int) -> Int {
+  @flashes.sum(flash => if from <= flash.delay and flash.end(@travel_time) < to {
+    Int(flash.brightness)
+  } else {
+    0
+  })
+}
+
+// All the light of the flashes that shine at any moment between two times.
+pub spec fn Timing.flashes_touching(self, from: Int, to: Int) -> Int {
+  @flashes.sum(flash => if flash.delay < to and from <= flash.end(@travel_time) {
+    Int(flash.brightness)
+  } else {
+    0
+  })
+}
+
+// When it has reached the origin, and faded there.
+pub spec fn Flash.end(self, travel_time: Int) -> Int { Int(@delay) + travel_time + @duration }
+
 // The time that a frame covers, which includes `from` but not `to`.
 pub data Window { from: i128, to: i128 } where from <= to
 
-type FrameNumber = Int where Int.min_value() <= it <= Int.max_value()
+pub type FrameNumber = Int where Int.min_value() <= it <= Int.max_value()
 
 const micros_per_second = 1_000_000
 
@@ -46,6 +77,9 @@ fn Timeline.start_of(self, frame: i128) -> i128 {
 
 // A frame lasts until the next one starts, so nothing can fall between them.
 pub fn Timeline.window(self, frame: Int) -> Window {
+  claim result.from == start_of_frame(@rate, @cue, frame)
+  claim result.to == start_of_frame(@rate, @cue, frame + 1)
+
   Window { from: @start_of(frame), to: @start_of(i128(frame) + 1) }
 }
 
@@ -60,8 +94,11 @@ pub fn Timeline.frame_at(self, time: Int) -> Int {
 pub data Pulse { start: Int, duration: Size, brightness: u32 }
 
 // Returns the light that it has yet to give at a time.
-fn Pulse.left_at(self, time: i128) -> Int {
+pub fn Pulse.left_at(self, time: i128) -> Int {
+  claim never panics
   claim 0 <= result <= @brightness
+  claim if time <= @start { result == @brightness }
+  claim if time > @start + @duration { result == 0 }
 
   if time <= @start { return @brightness }
 
