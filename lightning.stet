@@ -4,15 +4,15 @@
 part laws
 
 import ./core/glow {
-  Portion, birth_of, flashes_are_on_time, flashes_due, flashes_join, is_on_channel, portions_of,
-  shares_out_all,
+  Portion, birth_of, flashes_are_on_time, flashes_due, flashes_join, glow_due, glows_add_up,
+  glows_due, glows_join, is_on_channel, portions_of, shares_out_all,
 }
 import ./core/growth { Growth, Outcome, grow }
 import ./core/problem { Problem }
 import ./core/rig { Light, Rig }
 import ./core/scene { Scene }
 import ./core/segments { Segment, is_joined, segments_of }
-import ./core/timing { FrameNumber, Timeline, Timing, Window, start_of_frame }
+import ./core/timing { Flash, FrameNumber, Timeline, Timing, Window, start_of_frame }
 import ./core/tree { is_inside, middle_of, passes_by }
 
 // All the light that a bolt gives from the start of one frame to the start of the next.
@@ -59,6 +59,11 @@ export fn Bolt.new(scene: Scene, timing: Timing, max_lights: u32) -> Bolt fails 
     tree = result.growth.tree
     target < scene.targets.size
       and is_inside(tree.joints[tree.tip()].point(), scene.targets[target])
+  }
+
+  // Neither the timing nor the number of lights has a say in the shape.
+  claim if succeeds {
+    identical(result.growth, grow(scene)) and result.portions == portions_of(result.growth)
   }
 
   // An inverted obstacle would stop nothing, so it's never accepted.
@@ -128,11 +133,35 @@ export fn Bolt.frame(self, number: Int) -> Frame {
     if segment.flash != 0 { is_on_channel(@growth, segment.id) }
   }
 
+  // The rest of a segment's brightness is the leader's glow, so a flash can't hide there.
+  claim every segment in result.segments {
+    segment.brightness - segment.flash
+      == glow_due(tree, @portions, segment.id, @timing, @timeline.window(number))
+  }
+
+  claim every id in 1..tree.joints.size {
+    if glow_due(tree, @portions, id, @timing, @timeline.window(number)) > 0 {
+      result.segments.any(segment => segment.id == id)
+    }
+  }
+
+  claim result.brightness - flash_in(result)
+    == glows_due(tree, @portions, @timing, @timeline.window(number))
+
+  // Once the afterglow is over, the branches stay dark, whatever flashes.
+  claim if from > @timing.afterglow {
+    every segment in result.segments {
+      if segment.brightness != 0 { is_on_channel(@growth, segment.id) }
+    }
+  }
+
   // **Each flash is in the frames that it falls in.** laws.stet adds up a run of frames.
   claim flash_in(result) == flashes_due(@portions, @timing, @timeline.window(number))
   claim if @outcome() is :struck(_) {
     @timing.flashes_within(from, to) <= flash_in(result) <= @timing.flashes_touching(from, to)
   }
+
+  claim if @outcome() is not :struck(_) { flash_in(result) == 0 }
 
   // **Matching lights.** They're few enough, and give exactly the bolt's light.
   claim result.lights.size <= @max_lights
@@ -153,6 +182,9 @@ export fn Bolt.frame(self, number: Int) -> Frame {
     List.filled_by(@portions.size, id => @portions[id].leader_light(births[id], @timing, window))
   flashes = @portions.map(portion => portion.flash_light(@timing, window))
 
+  prove every id in 0..glows.size { glows[id] == glow_due(tree, @portions, id, @timing, window) }
+  prove glows.sum() == glows_due(tree, @portions, @timing, window)
+  prove glows[0] == 0 and flashes[0] == 0
   prove flashes.sum() == flashes_due(@portions, @timing, window)
   proof if @outcome() is :struck(_) { flashes_are_on_time(@portions, @timing, window) }
 

@@ -1,7 +1,7 @@
 import math
 import ./core/helpers { SmallRegion, box, cell }
 import ./core/space { GridSize }
-import ./core/timing { Flash, FrameRate }
+import ./core/timing { FrameRate }
 import ./core/tree { Point }
 
 fn sky() -> Scene {
@@ -53,6 +53,15 @@ test "once the branches have faded, a flash shows one unbroken path to the targe
   }
 
   expect path[path.size - 1].to.y < 1000
+}
+
+test "a flash during the afterglow leaves the branches as they were" {
+  (lit, calm) = with_other_flashes(sky(), film(), [], 0, 4, 100)
+  expect lit.segments.size == calm.segments.size
+  expect lit.segments.any(segment => segment.flash == 0 and segment.brightness > 0)
+  for at, segment in lit.segments {
+    expect segment.brightness - segment.flash == calm.segments[at].brightness
+  }
 }
 
 test "a slow flash near the target is still joined to the origin" {

@@ -87,6 +87,8 @@ fn leader_weights(tree: Tree) -> List<Size> {
 
 // Returns when a joint grows. The rounds are evenly spaced, and the last is on the cue.
 pub fn birth_of(tree: Tree, id: Size, timing: Timing) -> Int {
+  claim id < tree.joints.size and result == birth_due(tree, id, timing.growth_time)
+
   rounds = tree.joints[tree.tip()].round
   rounds_left = rounds - tree.joints[id].round
   if rounds_left == 0 { 0 } else { -(rounds_left * timing.growth_time / rounds) }
@@ -190,4 +192,66 @@ proof fn one_flash_is_on_time(portions: [Portion], flash: Flash, travel_time: u3
   claim 0 <= due <= all
   claim if window.from <= flash.delay and flash.end(travel_time) < window.to { due == all }
   claim if window.to <= flash.delay or flash.end(travel_time) < window.from { due == 0 }
+}
+
+// The light that the leader gives a segment in a window. It takes nothing from the flashes.
+pub spec fn glow_due(
+  tree: Tree,
+  portions: [Portion],
+  id: Int,
+  timing: Timing,
+  window: Window,
+) -> Int {
+  portion = portions.get(id) else return 0
+  birth = birth_due(tree, id, timing.growth_time)
+  brightness = portion.leader.of(timing.leader_brightness)
+  Pulse { start: birth, duration: timing.afterglow - birth, brightness }.within(window)
+}
+
+spec fn birth_due(tree: Tree, id: Int, growth_time: u32) -> Int {
+  claim -Int(growth_time) <= result <= 0
+
+  joint = tree.joints.get(id) else return 0
+  rounds = tree.joints[tree.tip()].round
+  if rounds == 0 { 0 } else { -((rounds - joint.round) * growth_time / rounds) }
+}
+
+// The same, for all of a bolt's segments.
+pub spec fn glows_due(tree: Tree, portions: [Portion], timing: Timing, window: Window) -> Int {
+  range_list(0, portions.size).sum(id => glow_due(tree, portions, id, timing, window))
+}
+
+pub proof fn glows_join(
+  tree: Tree,
+  portions: [Portion],
+  timing: Timing,
+  early: Window,
+  late: Window,
+) {
+  require early.to == late.from
+
+  spec both = Window { from: early.from, to: late.to }
+
+  claim glows_due(tree, portions, timing, both)
+    == glows_due(tree, portions, timing, early) + glows_due(tree, portions, timing, late)
+
+  prove every id in 0..portions.size {
+    glow_due(tree, portions, id, timing, both)
+      == glow_due(tree, portions, id, timing, early) + glow_due(tree, portions, id, timing, late)
+  }
+}
+
+// A window that covers the growth and the afterglow gets every segment's whole share.
+pub proof fn glows_add_up(tree: Tree, portions: [Portion], timing: Timing, window: Window) {
+  claim if window.from <= -Int(timing.growth_time) and timing.afterglow < window.to {
+    glows_due(tree, portions, timing, window)
+      == portions.sum(portion => portion.leader.of(timing.leader_brightness))
+  }
+
+  prove if window.from <= -Int(timing.growth_time) and timing.afterglow < window.to {
+    every id in 0..portions.size {
+      glow_due(tree, portions, id, timing, window)
+        == portions[id].leader.of(timing.leader_brightness)
+    }
+  }
 }

@@ -40,6 +40,8 @@ pub fn grow(scene: Scene) -> Growth fails Problem {
 }
 
 fn grow_tree(edit tree: Tree, scene: Scene) -> Outcome {
+  proved require tree.joints[tree.tip()].round == 0
+
   claim identical(tree.space, old tree.space) and tree.joints[0] == (old tree.joints)[0]
   claim if result is :struck(target) {
     tree.tip() > 0
@@ -52,8 +54,12 @@ fn grow_tree(edit tree: Tree, scene: Scene) -> Outcome {
   var leader = Leader.new(F64(scene.branching)), rng = random.new(scene.seed)
   var round: Size = 0
   loop {
+    invariant tree.joints[tree.tip()].round <= round
+
     round += 1
     for parent in leader.choose_movers(tree, field, edit rng) {
+      invariant tree.joints[tree.tip()].round <= round
+
       if scene.max_segments is some(limit) and tree.tip() >= limit { return :out_of_segments }
 
       cell = choose_step(tree, field, parent, edit rng) else continue

@@ -41,6 +41,9 @@ pub fn segments_of(tree: Tree, glows: [Int], flashes: [Int]) -> List<Segment> {
   // No light is left out, or listed twice.
   claim result.sum(segment => segment.brightness) == glows[1..].sum() + flashes[1..].sum()
   claim result.sum(segment => segment.flash) == flashes[1..].sum()
+  claim every id in 1..glows.size {
+    if glows[id] + flashes[id] != 0 { result.any(segment => segment.id == id) }
+  }
 
   is_shown = with_ancestors(tree, List.filled_by(glows.size, id => glows[id] + flashes[id] != 0))
   var segments = List<Segment>(), positions: List<Size?> = [none]
@@ -50,6 +53,7 @@ pub fn segments_of(tree: Tree, glows: [Int], flashes: [Int]) -> List<Segment> {
       if is_shown[done] {
         positions[done] is some(at)
           and at < segments.size
+          and segments[at].id == done
           and segments[at].to == tree.joints[done].point()
       }
     }

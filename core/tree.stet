@@ -65,6 +65,9 @@ pub type Tree { pub readonly space: Space, pub readonly joints: List<Joint>, tak
   }
   claim every joint in @joints { @taken.get(@space.size.index(joint.cell)) == true }
 
+  // The tip is in the last round, so nothing grows after the cue.
+  claim every joint in @joints { joint.round <= @joints[@joints.size - 1].round }
+
   // **Clear of obstacles.**
   claim every joint in @joints {
     joint.parent < @joints.size and @space.is_clear(@joints[joint.parent].cell, joint.cell)
@@ -76,6 +79,7 @@ pub fn Tree.new(take space: Space, origin: Cell) -> Tree? {
   claim if result is some(tree) {
     tree.space.obstacles == space.obstacles
       and tree.joints.size == 1
+      and tree.joints[0].round == 0
       and tree.origin() == middle_of(origin)
   }
 
@@ -110,6 +114,7 @@ pub fn Tree.is_free(self, cell: Cell) -> Bool {
 // Adds a joint, unless the bolt can't step to it from its parent. Returns whether it did.
 pub fn Tree.extend(edit self, joint: Joint) -> Bool {
   require joint.parent < @joints.size
+  proved require joint.round >= @joints[@tip()].round
 
   claim @joints == if result { old @joints + [joint] } else { old @joints }
   claim identical(@space, old @space)
