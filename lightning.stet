@@ -51,10 +51,11 @@ pub type Bolt {
 
 // Grows the whole bolt, which is nearly all of the work. Its shape depends only on the scene.
 export fn Bolt.new(scene: Scene, timing: Timing, max_lights: u32) -> Bolt fails Problem {
-  // The timing, limit, origin, obstacles and target that `frame` speaks of are the caller's.
+  // The timing, limit, grid, origin, obstacles and target that `frame` speaks of are the caller's.
   claim if succeeds { result.timing == timing and result.max_lights == max_lights }
   claim if succeeds { result.growth.tree.origin() == middle_of(scene.origin) }
   claim if succeeds { result.growth.tree.space.obstacles == scene.obstacles }
+  claim if succeeds { result.growth.tree.space.size == scene.size }
   claim if succeeds and result.outcome() is :struck(target) {
     tree = result.growth.tree
     target < scene.targets.size
@@ -117,6 +118,15 @@ export fn Bolt.frame(self, number: Int) -> Frame {
   // **A tree joined to its origin.**
   claim is_joined(result.segments, tree.origin())
 
+  // No two segments end in the same place, and none ends at the origin, so there's no loop.
+  claim every at, segment in result.segments {
+    segment.to != tree.origin() and every earlier in result.segments[..at] {
+      earlier.id < segment.id and earlier.to != segment.to
+    }
+  }
+
+  claim every segment in result.segments { is_inside(segment.to, tree.space.size.region()) }
+
   // **Never in an obstacle.**
   claim every segment in result.segments {
     every obstacle in tree.space.obstacles { passes_by(segment.from, segment.to, obstacle) }
@@ -167,6 +177,11 @@ export fn Bolt.frame(self, number: Int) -> Frame {
   claim result.lights.size <= @max_lights
   claim result.lights.sum(light => light.brightness) == result.brightness
   claim result.segments.sum(segment => segment.brightness) == result.brightness
+
+  // Each has its own id, which a host may use as an index.
+  claim every at, light in result.lights {
+    light.id < @max_lights and (at == 0 or result.lights[at - 1].id < light.id)
+  }
 
   // No light hides in an obstacle, and the sums don't balance by way of a negative brightness.
   claim every light in result.lights {

@@ -23,6 +23,7 @@ const jitter = units_per_cell * 35 / 100
 pub fn grow(scene: Scene) -> Growth fails Problem {
   claim if succeeds {
     result.tree.space.obstacles == scene.obstacles
+      and result.tree.space.size == scene.size
       and result.tree.origin() == middle_of(scene.origin)
   }
 

@@ -53,6 +53,10 @@ pub fn Rig.lights(self, tree: Tree, segments: [Segment], grown: Size) -> List<Li
   spec none_is_negative = every segment in segments { segment.brightness >= 0 }
 
   claim result.size <= @homes.size
+  claim every at, light in result {
+    light.id < @homes.size and (at == 0 or result[at - 1].id < light.id)
+  }
+
   claim result.sum(light => light.brightness) == segments.sum(segment => segment.brightness)
   claim if none_is_negative {
     every light in result { light.brightness > 0 }
@@ -74,6 +78,8 @@ pub fn Rig.lights(self, tree: Tree, segments: [Segment], grown: Size) -> List<Li
 
   var lights = List<Light>()
   for id, brightness in totals {
+    invariant every light in lights { light.id < id }
+
     if brightness != 0 {
       var joint = @homes[id]
       while joint > 0 and joint >= grown { joint = tree.joints[joint].parent }

@@ -34,6 +34,10 @@ pub fn segments_of(tree: Tree, glows: [Int], flashes: [Int]) -> List<Segment> {
 
   claim is_joined(result, tree.origin())
   claim every segment in result { is_true_to(segment, tree, glows, flashes) }
+  claim every at, segment in result {
+    every earlier in result[..at] { earlier.id < segment.id }
+  }
+
   claim every segment in result {
     every obstacle in tree.space.obstacles { passes_by(segment.from, segment.to, obstacle) }
   }
@@ -49,6 +53,7 @@ pub fn segments_of(tree: Tree, glows: [Int], flashes: [Int]) -> List<Segment> {
   var segments = List<Segment>(), positions: List<Size?> = [none]
   for id in 1..tree.joints.size {
     invariant positions.size == id and positions[0] is none
+    invariant every segment in segments { segment.id < id }
     invariant every done in 1..id {
       if is_shown[done] {
         positions[done] is some(at)

@@ -68,7 +68,8 @@ pub type Tree { pub readonly space: Space, pub readonly joints: List<Joint>, tak
   // The tip is in the last round, so nothing grows after the cue.
   claim every joint in @joints { joint.round <= @joints[@joints.size - 1].round }
 
-  // **Clear of obstacles.**
+  // **In the grid, and clear of obstacles.**
+  claim every joint in @joints { @space.size.region().has(joint.cell) }
   claim every joint in @joints {
     joint.parent < @joints.size and @space.is_clear(@joints[joint.parent].cell, joint.cell)
   }
@@ -78,6 +79,7 @@ pub fn Tree.new(take space: Space, origin: Cell) -> Tree? {
   claim (result is not none) == space.is_open(origin)
   claim if result is some(tree) {
     tree.space.obstacles == space.obstacles
+      and tree.space.size == space.size
       and tree.joints.size == 1
       and tree.joints[0].round == 0
       and tree.origin() == middle_of(origin)
