@@ -7,7 +7,7 @@ import ./core/glow {
   Portion, birth_of, flashes_are_on_time, flashes_due, flashes_join, glow_due, glows_add_up,
   glows_due, glows_join, is_on_channel, portions_of, shares_out_all,
 }
-import ./core/growth { Growth, Outcome, grow }
+import ./core/growth { Growth, Outcome, grow, is_true_of }
 import ./core/problem { Problem }
 import ./core/rig { Light, Rig }
 import ./core/scene { Scene }
@@ -51,6 +51,16 @@ pub type Bolt {
 
 // Grows the whole bolt, which is nearly all of the work. Its shape depends only on the scene.
 export fn Bolt.new(scene: Scene, timing: Timing, max_lights: u32) -> Bolt fails Problem {
+  // Good input is never refused, and bad input always is.
+  claim succeeds
+    == (scene.makes_sense()
+      and timing.rate.frames > 0
+      and timing.rate.seconds > 0
+      and max_lights > 0)
+
+  // A bolt that reached a target never reports a miss, which would lose its flashes.
+  claim if succeeds { is_true_of(result.outcome(), result.growth.tree, scene) }
+
   // The timing, limit, grid, origin, obstacles and target that `frame` speaks of are the caller's.
   claim if succeeds { result.timing == timing and result.max_lights == max_lights }
   claim if succeeds { result.growth.tree.origin() == middle_of(scene.origin) }

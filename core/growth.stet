@@ -5,7 +5,7 @@ import ./leader { Leader, choose_step }
 import ./problem { Problem }
 import ./scene { Scene }
 import ./sources { Sources }
-import ./space { Space }
+import ./space { Cell, Region, Space }
 import ./tree { Inside, Joint, Offset, Tree, middle_of, units_per_cell }
 
 // Why a bolt stopped growing.
@@ -17,10 +17,32 @@ pub type Outcome =
 // If the bolt struck a target, it did so with the tree's tip.
 pub data Growth { tree: Tree, outcome: Outcome }
 
+// Whether a bolt stopped as soon as it entered a target or used up its segments, and says so.
+pub spec fn is_true_of(outcome: Outcome, tree: Tree, scene: Scene) -> Bool {
+  last = tree.joints[tree.tip()].cell
+  is_within_limit = if scene.max_segments is some(limit) { tree.tip() <= limit } else { true }
+  is_within_limit
+    and (every id in 0..tree.tip() { is_in_no(scene.targets, tree.joints[id].cell) })
+    and match outcome {
+      :struck(at) => at < scene.targets.size
+        and scene.targets[at].has(last)
+        and is_in_no(scene.targets[..at], last)
+      :fizzled => is_in_no(scene.targets, last)
+      :out_of_segments =>
+        is_in_no(scene.targets, last) and scene.max_segments is some(limit) and tree.tip() == limit
+    }
+}
+
+spec fn is_in_no(regions: [Region], cell: Cell) -> Bool {
+  every region in regions { not region.has(cell) }
+}
+
 // How far a joint may be from the middle of its cell, along each axis.
 const jitter = units_per_cell * 35 / 100
 
 pub fn grow(scene: Scene) -> Growth fails Problem {
+  claim succeeds == scene.makes_sense()
+  claim if succeeds { is_true_of(result.outcome, result.tree, scene) }
   claim if succeeds {
     result.tree.space.obstacles == scene.obstacles
       and result.tree.space.size == scene.size
@@ -41,8 +63,10 @@ pub fn grow(scene: Scene) -> Growth fails Problem {
 }
 
 fn grow_tree(edit tree: Tree, scene: Scene) -> Outcome {
-  proved require tree.joints[tree.tip()].round == 0
+  proved require tree.tip() == 0 and tree.joints[0].round == 0
+  proved require is_in_no(scene.targets, tree.joints[0].cell)
 
+  claim is_true_of(result, tree, scene)
   claim identical(tree.space, old tree.space) and tree.joints[0] == (old tree.joints)[0]
   claim if result is :struck(target) {
     tree.tip() > 0
@@ -56,10 +80,12 @@ fn grow_tree(edit tree: Tree, scene: Scene) -> Outcome {
   var round: Size = 0
   loop {
     invariant tree.joints[tree.tip()].round <= round
+    invariant is_true_of(:fizzled, tree, scene)
 
     round += 1
     for parent in leader.choose_movers(tree, field, edit rng) {
       invariant tree.joints[tree.tip()].round <= round
+      invariant is_true_of(:fizzled, tree, scene)
 
       if scene.max_segments is some(limit) and tree.tip() >= limit { return :out_of_segments }
 

@@ -57,6 +57,39 @@ test "it strikes just when there's a way to a target" (
   }
 }
 
+test "with no target, it touches every attractor that it can reach" (
+  walls: List<SmallRegion>,
+  lures: List<(SmallRegion, u32)>,
+  seed: u8,
+) {
+  origin = cell(0, 0, 0)
+  scene = Scene {
+    size: GridSize { x: 6, y: 5, z: 3 },
+    origin,
+    obstacles: walls.map(each => each.region()).filter(region => not region.has(origin)),
+    attractors: lures.map(((drawn, power)) => Attractor {
+      region: drawn.region(),
+      strength: F32(power) + 0.001,
+    }),
+    seed,
+  }
+
+  (growth, reachable) = (grow(scene), flood(scene))
+  expect growth.outcome == :fizzled
+  for attractor in scene.attractors {
+    is_touched = growth.tree.joints.any(joint => attractor.region.has(joint.cell))
+    expect is_touched == reachable.any(at => attractor.region.has(at))
+  }
+}
+
+test "where targets and attractors overlap, it strikes the first of the targets" {
+  ground = sky().targets[0]
+  attractors = [Attractor { region: ground, strength: each(F32(0.001), F32(1000)) }]
+  growth = grow(Scene { ..sky(), targets: [spot(30, 0, 0), ground, ground], attractors })
+  expect growth.outcome == :struck(1)
+  expect growth.tree.joints == grow(sky()).tree.joints
+}
+
 test "it follows the field through a maze, without filling it" {
   walls = [
     box(cell(0, 15, 0), cell(17, 15, 0)),

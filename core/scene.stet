@@ -28,7 +28,17 @@ pub data Scene {
   seed: u64 = 0,
 }
 
+// Whether a bolt can be grown from it.
+pub spec fn Scene.makes_sense(self) -> Bool {
+  @size.region().has(@origin)
+    and 0.0 <= @branching <= 1.0
+    and @obstacles.all(each => not each.is_empty() and not each.has(@origin))
+    and @targets.all(each => not each.is_empty() and not each.has(@origin))
+    and @attractors.all(each => not each.region.is_empty() and 0.0 < each.strength < F32.infinity())
+}
+
 pub fn Scene.check(self) fails Problem {
+  claim succeeds == @makes_sense()
   claim if succeeds {
     every obstacle in @obstacles { not obstacle.is_empty() }
   }
