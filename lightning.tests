@@ -64,6 +64,15 @@ test "a flash during the afterglow leaves the branches as they were" {
   }
 }
 
+test "a flash is equally bright all along the channel" {
+  path = Bolt.new(Scene { ..sky(), seed: each(1, 2, 3) }, film(), 4).frame(102).segments
+  lengths = path.map(segment => F64(segment.from.distance_squared(segment.to)).sqrt())
+  per_unit = 300_001.0 / math.sum_of(lengths, length => length)
+  for at, segment in path {
+    expect (F64(segment.flash) / lengths[at] - per_unit).abs() <= 0.005 * per_unit
+  }
+}
+
 test "a slow flash near the target is still joined to the origin" {
   path = Bolt.new(sky(), Timing { ..film(), travel_time: 400_000 }, 4).frame(101).segments
   expect path[0].brightness == 0 and path[0].parent is none

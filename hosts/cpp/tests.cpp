@@ -92,6 +92,45 @@ static void check_bolt(const Scene &scene, const Timing &timing, uint32_t max_li
   CHECK(all_flash == 0 && all_glow == timing.leader_brightness);
 }
 
+// Checks the rules that are only tested: the cue, which dark segments are listed, and where the
+// lights are.
+static void check_staging(const Scene &scene, const Timing &timing, const Bolt &bolt) {
+  // Every segment glows on the cue, given enough light for each to get a share.
+  const Frame on_cue = bolt.frame(timing.cue);
+  std::map<int64_t, Point> homes;
+  for (const Light &light : on_cue.lights) {
+    CHECK(std::any_of(on_cue.segments.begin(), on_cue.segments.end(),
+                      [&](const Segment &segment) { return xyz(segment.to) == xyz(light.position); }));
+    homes[light.id] = light.position;
+  }
+
+  const auto reaches_target = [&](const Frame &frame) {
+    for (const Segment &segment : frame.segments) {
+      for (Region target : scene.targets) {
+        if (touches(segment.to, segment.to, target)) return true;
+      }
+    }
+    return false;
+  };
+  CHECK(reaches_target(on_cue) == bolt.has_struck());
+
+  const FrameRange range = bolt.frame_range();
+  for (int64_t number = range.first; number <= range.last; number++) {
+    const Frame frame = bolt.frame(number);
+    if (number < timing.cue) {
+      CHECK(!reaches_target(frame));
+    } else {
+      for (const Light &light : frame.lights) CHECK(xyz(light.position) == xyz(homes.at(light.id)));
+    }
+
+    std::vector<bool> is_continued(frame.segments.size());
+    for (const Segment &segment : frame.segments) {
+      if (segment.parent.is_some) is_continued[segment.parent.value] = true;
+    }
+    for (size_t at = 0; at < frame.segments.size(); at++) CHECK(frame.segments[at].brightness > 0 || is_continued[at]);
+  }
+}
+
 static Scene open_sky(uint16_t side) {
   Scene scene;
   scene.size = {side, side, side};
@@ -143,6 +182,7 @@ static void random_scenes_keep_the_rules() {
 
     const Bolt bolt(scene, timing, max_lights);
     check_bolt(scene, timing, max_lights, bolt);
+    check_staging(scene, timing, bolt);
     (bolt.has_struck() ? struck : missed)++;
   }
   CHECK(struck > 500 && missed > 500);
@@ -156,6 +196,7 @@ static void a_large_grid_keeps_the_rules() {
   const Bolt bolt(scene, two_flashes(), 16);
   CHECK(bolt.has_struck());
   check_bolt(scene, two_flashes(), 16, bolt);
+  check_staging(scene, two_flashes(), bolt);
 }
 
 static std::vector<int64_t> numbers_in(const Frame &frame) {
