@@ -75,7 +75,7 @@ Indexes and arithmetic that aren't proved safe are checked as the library runs. 
 | lightning.stet | What C++ calls, with the claims above |
 | core/space, distances, field, sources | The grid, and the electric field in it |
 | core/tree, leader, growth | The bolt's shape, and how it grows |
-| core/timing, shares, glow | Which segment gives how much light, and when |
+| core/timing, shares, glow, light_due | Which segment gives how much light, and when |
 | core/segments, rig | A frame's segments and lights |
 | core/scene, problem | The input, and why it may be refused |
 | hosts/cpp/ | The wrapper lightning.hpp, the demo and the C++ tests |
