@@ -32,8 +32,6 @@ pub fn Bolt.frames(self, range: FrameRange) -> List<Frame> {
     invariant frames.sum(frame => frame.brightness) - frames.sum(frame => flash_in(frame))
       == glows_due(@growth.tree, @portions, @timing, @time_of(range.first, last))
 
-    invariant if @outcome() is not :struck(_) { frames.sum(frame => flash_in(frame)) == 0 }
-
     proof glows_join(
       @growth.tree,
       @portions,

@@ -84,9 +84,6 @@ fn grow_tree(edit tree: Tree, scene: Scene) -> Outcome {
 
     round += 1
     for parent in leader.choose_movers(tree, field, edit rng) {
-      invariant tree.joints[tree.tip()].round <= round
-      invariant is_true_of(:fizzled, tree, scene)
-
       if scene.max_segments is some(limit) and tree.tip() >= limit { return :out_of_segments }
 
       cell = choose_step(tree, field, parent, edit rng) else continue

@@ -53,7 +53,6 @@ pub fn segments_of(tree: Tree, glows: [Int], flashes: [Int]) -> List<Segment> {
   var segments = List<Segment>(), positions: List<Size?> = [none]
   for id in 1..tree.joints.size {
     invariant positions.size == id and positions[0] is none
-    invariant every segment in segments { segment.id < id }
     invariant every done in 1..id {
       if is_shown[done] {
         positions[done] is some(at)

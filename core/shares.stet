@@ -48,6 +48,7 @@ pub fn split(weights: [Size]) -> List<Share> {
   prove every amount: u32 {
     shares.sum(share => share.of(amount)) == from * amount / whole
   } by {
+    // Each share starts where the last one ended, so their roundings cancel.
     shares_add_up(shares, from, amount)
   }
 
