@@ -6,6 +6,7 @@ SPEC.md is a short brief, so these were decided without the owner.
 - **What is an attractor, as against a target?** Here a target ends the bolt, and an attractor only pulls on it, until the bolt touches it.
 - **Which frame gets a flash that falls between two?** Here the earlier one, so that a flash on the cue shows in the cue's own frame.
 - **What if no target can be reached?** Here that isn't an error. The bolt says that it missed, and has no return flashes.
+- **Should an artist be able to force a route?** Here attractors only pull, so the bolt may take them in any order. Forcing one would need a new kind of input, such as an ordered list of places.
 
 ## Rules that must always hold
 1. The bolt is always a tree joined to its origin, in every frame.
@@ -15,12 +16,13 @@ SPEC.md is a short brief, so these were decided without the owner.
 5. The lights' whole-number brightness adds up to exactly the bolt's.
 6. No flash is lost or shown twice, however short it is and whatever the frame rate.
 7. The same input gives the same frame, in whatever order I ask for the frames.
+8. A change to the library never reshapes the bolt that a scene and seed give, unless I ask for that.
 
 ## Other rules
 - An obstacle wins where it overlaps a target or an attractor, and a target wins over an attractor. So a solid thing that should be struck needs a target that sticks out of it.
 - The bolt stays in the grid, and can't slip between obstacles that touch at an edge or a corner.
 - It starts in the middle of the origin's cell, and ends somewhere inside the first cell of a target that it enters. If several targets share that cell, it has struck the first in the list.
-- When a branch touches an attractor, the other branches stop growing.
+- When a branch touches an attractor, the other branches stop growing. If that branch then strays or meets a dead end, the bolt sprouts again wherever the field is strongest.
 - An attractor that holds the origin, or that can't be reached, is ignored. One that's weaker than the field around it pushes the bolt away.
 - With no target in reach, the bolt visits every attractor that it can, and then fizzles on the cue. If there are none, it has no segments and gives no light at all.
 - Branches glow until the afterglow ends. They may overlap a flash in time, but get none of its light.
