@@ -1,5 +1,6 @@
 import math
-import ./core/helpers { SmallRegion, box, cell }
+import ./core/helpers { SmallRegion, box, cell, spot }
+import ./core/scene { Attractor }
 import ./core/space { GridSize }
 import ./core/timing { FrameRate }
 import ./core/tree { Point }
@@ -205,19 +206,36 @@ test "with lights to spare, each segment gets its own" {
   }
 }
 
+// Whether the lights give a point what the segments would, to within a tenth.
+fn Frame.matches_at(self, probe: Point) -> Bool {
+  exact =
+    math.sum_of(@segments, each => F64(each.brightness) / F64(probe.distance_squared(each.to)))
+  lit = math.sum_of(
+    @lights,
+    each => F64(each.brightness) / F64(probe.distance_squared(each.position)),
+  )
+  (lit - exact).abs() <= 0.1 * exact
+}
+
 test "eight lights light a distant point much as the segments do" {
   probe = each(Point { x: -8000, y: 0, z: 500 }, Point { x: 7000, y: 7000, z: 12_000 })
-  for frame in Bolt.new(sky(), film(), 8).all_frames() {
-    exact = math.sum_of(
-      frame.segments,
-      each => F64(each.brightness) / F64(probe.distance_squared(each.to)),
-    )
-    lit = math.sum_of(
-      frame.lights,
-      each => F64(each.brightness) / F64(probe.distance_squared(each.position)),
-    )
-    expect (lit - exact).abs() <= 0.1 * exact
+  for frame in Bolt.new(sky(), film(), 8).all_frames() { expect frame.matches_at(probe) }
+}
+
+test "the lights match an early branch that the bolt later comes back to" {
+  scene = Scene {
+    size: GridSize { x: 24, y: 24, z: 1 },
+    origin: cell(12, 23, 0),
+    targets: [box(cell(0, 0, 0), cell(23, 0, 0))],
+    attractors: [
+      Attractor { region: spot(2, 6, 0), strength: 1e9 },
+      Attractor { region: spot(21, 19, 0), strength: 1e6 },
+    ],
+    seed: each(91, 286),
   }
+
+  probe = each(Point { x: -12_000, y: 0, z: 500 }, Point { x: 36_000, y: 24_000, z: 500 })
+  for frame in Bolt.new(scene, film(), 8).all_frames() { expect frame.matches_at(probe) }
 }
 
 test "a bolt needs at least one light" {
