@@ -188,6 +188,9 @@ export fn Bolt.frame(self, number: Int) -> Frame {
   claim result.lights.sum(light => light.brightness) == result.brightness
   claim result.segments.sum(segment => segment.brightness) == result.brightness
 
+  // A light never shines from some other part of the bolt than the one that it stands for.
+  claim every light in result.lights { @rig.stands_in(light, tree, result.segments) }
+
   // Each has its own id, which a host may use as an index.
   claim every at, light in result.lights {
     light.id < @max_lights and (at == 0 or result.lights[at - 1].id < light.id)

@@ -48,8 +48,21 @@ pub fn Rig.new(tree: Tree, portions: [Portion], max_lights: u32) -> Rig {
   Rig { homes: groups.map(group => group.home()), light_ids }
 }
 
+// Whether a light is at the end of one of its own segments, and as bright as they are together.
+pub spec fn Rig.stands_in(self, light: Light, tree: Tree, segments: [Segment]) -> Bool {
+  light.brightness == @brightness_of(light.id, segments) and any id in 1..tree.joints.size {
+    @light_ids.get(id) == light.id and light.position == tree.joints[id].point()
+  }
+}
+
+spec fn Rig.brightness_of(self, light_id: Int, segments: [Segment]) -> Int {
+  segments.sum(each => if @light_ids.get(each.id) == light_id { each.brightness } else { 0 })
+}
+
 // Returns a frame's lights. By its end, the joints with an id below `grown` have grown.
 pub fn Rig.lights(self, tree: Tree, segments: [Segment], grown: Size) -> List<Light> {
+  proved require every segment in segments { segment.id > 0 }
+
   spec none_is_negative = every segment in segments { segment.brightness >= 0 }
 
   claim result.size <= @homes.size
@@ -57,6 +70,7 @@ pub fn Rig.lights(self, tree: Tree, segments: [Segment], grown: Size) -> List<Li
     light.id < @homes.size and (at == 0 or result[at - 1].id < light.id)
   }
 
+  claim every light in result { @stands_in(light, tree, segments) }
   claim result.sum(light => light.brightness) == segments.sum(segment => segment.brightness)
   claim if none_is_negative {
     every light in result { light.brightness > 0 }
@@ -69,6 +83,7 @@ pub fn Rig.lights(self, tree: Tree, segments: [Segment], grown: Size) -> List<Li
   var totals = List.filled(@homes.size, 0)
   for at, segment in segments {
     invariant totals.sum() == segments[..at].sum(done => done.brightness)
+    invariant every id in 0..totals.size { totals[id] == @brightness_of(id, segments[..at]) }
     invariant if none_is_negative {
       every total in totals { total >= 0 }
     }
@@ -78,7 +93,7 @@ pub fn Rig.lights(self, tree: Tree, segments: [Segment], grown: Size) -> List<Li
 
   var lights = List<Light>()
   for id, brightness in totals {
-    invariant every light in lights { light.id < id }
+    invariant every light in lights { light.id < id and @stands_in(light, tree, segments) }
 
     if brightness != 0 {
       var joint = @homes[id]
