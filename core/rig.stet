@@ -12,7 +12,8 @@ import ./tree { Point, Tree, passes_by }
 pub data Light {
   // It's the same in every frame, and is less than the number of lights allowed.
   id: Size,
-  // It follows the growing bolt to its place on it, and then stays there.
+  // It's at the end of one of the segments that it stands for. It follows the growing bolt to its
+  // place, and then stays there.
   position: Point,
   // The total brightness of the segments that it stands for. It's never 0.
   brightness: Int,
@@ -96,13 +97,29 @@ pub fn Rig.lights(self, tree: Tree, segments: [Segment], grown: Size) -> List<Li
     invariant every light in lights { light.id < id and @stands_in(light, tree, segments) }
 
     if brightness != 0 {
-      var joint = @homes[id]
-      while joint > 0 and joint >= grown { joint = tree.joints[joint].parent }
+      joint = @joint_for(id, tree, segments, grown)
       lights.push(Light { id, position: tree.ends(joint).1, brightness })
     }
   }
 
   lights
+}
+
+// Until its home has grown, a light rides the tip that's heading there. If another branch has lit
+// the group before that tip arrives, the light waits on the group's nearest segment to its home.
+fn Rig.joint_for(self, light_id: Size, tree: Tree, segments: [Segment], grown: Size) -> Size {
+  proved require every segment in segments { segment.id > 0 }
+
+  claim result > 0 and @light_ids.get(result) == light_id
+
+  var joint = @homes[light_id]
+  while joint > 0 and joint >= grown { joint = tree.joints[joint].parent }
+  if joint > 0 and @light_ids[joint] == light_id { return joint }
+
+  home = tree.joints[@homes[light_id]].point()
+  own = segments.filter(segment => @light_ids[segment.id] == light_id)
+  nearest = own.min_by(segment => segment.to.distance_squared(home))
+  nearest?.id else panic("a light that's on has a segment")
 }
 
 type Vector = [F64; 3]

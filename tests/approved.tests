@@ -112,8 +112,8 @@ test shape_of {
 }
 
 test light_of {
-  :plain     => 0x0b2ae5eebe3814c5
-  :thicket   => 0xafcb5488b9689218
+  :plain     => 0x16c91a916976db40
+  :thicket   => 0xbadb44a17ec54a86
   :guided    => 0xad89c11a31018133
   :flat      => 0x19e3365771b5ee21
   :missed    => 0xe62ce9d23afbac2d

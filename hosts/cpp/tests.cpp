@@ -242,17 +242,17 @@ static void approved_shots_are_unchanged() {
   Scene guided = open_sky(64);
   guided.attractors = {{{{11, 19, 31}, {13, 21, 33}}, 1e9f}, {{{11, 49, 31}, {13, 51, 33}}, 1e7f},
                        {{{51, 49, 31}, {53, 51, 33}}, 1e5f}, {{{51, 14, 31}, {53, 16, 33}}, 1e3f}};
-  check_shot("guided", guided, two_flashes(), 3539391280036602651u, 987871651581034216u);
+  check_shot("guided", guided, two_flashes(), 3539391280036602651u, 1514664165193655152u);
 
   Scene thicket = open_sky(48);
   thicket.size = {47, 48, 29};
   thicket.branching = 1;
   thicket.seed = 0xfedcba9876543210;
   const Timing slow{{30'000, 1001}, -5, 400'000, 70'000, 80'000'000, 90'000, two_flashes().flashes};
-  check_shot("thicket", thicket, slow, 7667848400177649633u, 3010770389592213184u);
+  check_shot("thicket", thicket, slow, 7667848400177649633u, 6356274481443640631u);
 
   thicket.max_segments = 100;
-  check_shot("cut short", thicket, slow, 5366360374040975167u, 33691316573630455u);
+  check_shot("cut short", thicket, slow, 5366360374040975167u, 1179914110870785041u);
 }
 
 // Each thread reads the shared bolt and grows a twin of its own, as a render farm's machines would.
