@@ -302,11 +302,19 @@ static void errors_are_exceptions() {
   check_bolt(open_sky(8), two_flashes(), 4, earlier);
 }
 
+static void an_attractor_takes_no_more_memory() {
+  context = "memory";
+  Scene scene = open_sky(64);
+  scene.attractors = {{{{48, 40, 30}, {52, 44, 34}}, 1000}};
+  CHECK(error_from<std::bad_alloc>(scene, 16 * 64 * 64 * 64) == "");
+}
+
 int main() {
   random_scenes_keep_the_rules();
   a_large_grid_keeps_the_rules();
   approved_shots_are_unchanged();
   threads_get_the_same_frames_in_any_order();
   errors_are_exceptions();
+  an_attractor_takes_no_more_memory();
   std::puts("The C++ tests passed.");
 }
