@@ -309,12 +309,42 @@ static void an_attractor_takes_no_more_memory() {
   CHECK(error_from<std::bad_alloc>(scene, 16 * 64 * 64 * 64) == "");
 }
 
+// Whatever is in the scene, README.md's figure is enough, with a little to spare for the segments.
+static void memory_depends_on_the_grid() {
+  for (unsigned seed = 0; seed < 40; seed++) {
+    context = "memory for random scene " + std::to_string(seed);
+    std::mt19937 random(seed);
+    const auto below = [&](int limit) { return int32_t(random() % limit); };
+
+    const bool is_flat = below(3) == 0;
+    const auto side = [&] { return uint16_t(is_flat ? 200 + below(100) : 40 + below(30)); };
+    std::array<uint16_t, 3> sides{side(), side(), side()};
+    if (is_flat) sides[below(3)] = 1;
+
+    Scene scene;
+    scene.size = {sides[0], sides[1], sides[2]};
+    const auto any_box = [&] {
+      const Cell low{below(scene.size.x), below(scene.size.y), below(scene.size.z)};
+      return Region{low, {low.x + below(8), low.y + below(8), low.z + below(8)}};
+    };
+    for (int count = below(30); count > 0; count--) scene.obstacles.push_back(any_box());
+    for (int count = below(3); count > 0; count--) scene.targets.push_back(any_box());
+    for (int count = below(4); count > 0; count--) scene.attractors.push_back({any_box(), std::pow(10.f, float(below(9)))});
+    scene.branching = below(11) / 10.f;
+    scene.seed = seed;
+
+    const size_t padded_cells = size_t(sides[0] + 2) * (sides[1] + 2) * (sides[2] + 2);
+    CHECK(error_from<std::bad_alloc>(scene, 16 * padded_cells) == "");
+  }
+}
+
 int main() {
   random_scenes_keep_the_rules();
   a_large_grid_keeps_the_rules();
   approved_shots_are_unchanged();
   threads_get_the_same_frames_in_any_order();
   errors_are_exceptions();
+  memory_depends_on_the_grid();
   an_attractor_takes_no_more_memory();
   std::puts("The C++ tests passed.");
 }
