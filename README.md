@@ -48,7 +48,7 @@ int main() {
 - **Brightness** is an amount of light, in a unit of your choice. A flash's is its total over the whole channel and all frames. Use numbers in the millions, so that each segment's whole-number share is smooth.
 - **Lights** keep their ids from frame to frame, and don't move once the bolt has grown.
 
-Growing takes about 0.03 s on a grid of 64³ cells, 0.6 s on 128³ and 14 s on 256³, with about 14 bytes for each cell. Each attractor that's touched adds about half as much time again. A frame takes under a millisecond.
+Growing takes about 0.03 s on a grid of 64³ cells, 0.6 s on 128³ and 14 s on 256³, with about 14 bytes for each cell. For memory, count each side as two cells longer than it is, so a flat grid takes three times as much. Each attractor that's touched adds about half as much time again, so a curve of 100 takes 45 s on 128³. A frame takes under a millisecond.
 
 ## What's proved
 Input is refused just when it has one of the faults in core/problem.stet. For every bolt that's accepted, and every frame that's returned:

@@ -96,6 +96,7 @@ fn grow_tree(edit tree: Tree, scene: Scene) -> Outcome {
 
         // The branch that got there takes over, so the channel tends to run through the attractor.
         leader.restart_from(tree.tip())
+        _ = take field  // Two fields at once would double the memory.
         field = sources.field_around(tree)
         break
       }
