@@ -60,6 +60,11 @@ fn highest(a: Cell, b: Cell) -> Cell {
 }
 
 pub fn GridSize.region(self) -> Region {
+  // The claims that the bolt stays in the grid are in terms of this, and so is the code.
+  claim every cell: Cell {
+    result.has(cell) == (0 <= cell.x < @x and 0 <= cell.y < @y and 0 <= cell.z < @z)
+  }
+
   Region {
     low: Cell { x: 0, y: 0, z: 0 },
     high: Cell { x: i32(@x) - 1, y: i32(@y) - 1, z: i32(@z) - 1 },
