@@ -43,22 +43,23 @@ int main() {
 }
 ```
 - **Space.** You give boxes of cells. Positions come back in thousandths of a cell, for you to move into your world.
-- **Guiding.** A target ends the bolt. An attractor draws it until it's touched, and the bolt goes on from there. Attractors can't force a route. The pull depends on distance as well as strength, so a near one may be taken before one that's 100 times as strong, and a weak one may be passed by. One in a dead end may be touched only by a branch, which doesn't flash. So look at the bolt that you get, and keep the scene and seed that you approve.
+- **Guiding.** A target ends the bolt. An attractor draws it until it's touched, and the bolt goes on from there. Attractors can't force a route. The pull depends on distance as well as strength, so a near one may be taken before one that's 100 times as strong, and a weak one may be passed by. One in a dead end may be touched only by a branch, which doesn't flash. One that's many times as far as the nearest target isn't felt, however strong it is. So look at the bolt that you get, and keep the scene and seed that you approve.
+- **Targets** only stop a segment that ends in them. A strong attractor can draw the bolt across a target's corner, or through a thin slope, so make a sloping target three cells thick.
 - **Time.** A frame holds all the light from its start to the next frame's, so even the shortest flash is in one. Ask for frames in any order, from any thread. Changing the timing or the number of lights never changes the shape.
 - **Brightness** is an amount of light, in a unit of your choice. A flash's is its total over the whole channel and all frames. Use numbers in the millions, so that each segment's whole-number share is smooth.
 - **Lights** keep their ids from frame to frame, and don't move once the bolt has grown.
 
-Growing takes about 0.03 s on a grid of 64³ cells, 0.6 s on 128³ and 14 s on 256³, with about 14 bytes for each cell. For memory, count each side as two cells longer than it is, so a flat grid takes three times as much. Each attractor that's touched adds about half as much time again, so a curve of 100 takes 45 s on 128³. A frame takes under a millisecond.
+Growing takes about 0.03 s on a grid of 64³ cells, 0.6 s on 128³ and 14 s on 256³, with about 14 bytes for each cell. For memory, count each side as two cells longer than it is, so a flat grid takes three times as much. Each attractor that's touched adds about half as much time again, so a curve of 100 takes 45 s on 128³. A way of more than 20,000 cells to the target can take minutes. A frame takes under a millisecond.
 
 ## What's proved
-Input is refused just when it has one of the faults in core/problem.stet. For every bolt that's accepted, and every frame that's returned:
+Input is refused just when it has one of the faults in core/problem.stet, though which one is named is only tested. For every bolt that's accepted, and every frame that's returned:
 - **A tree.** Each segment starts at the origin, or at the end of an earlier segment in that frame. No two end in the same place, none ends at the origin, and all are in the grid.
 - **Obstacles.** No point of a segment, and no light, is in an obstacle or on its surface.
-- **The outcome.** The bolt says that it struck just when one of its joints is in a target. It stops there, and it never has more segments than you allowed.
+- **The outcome.** The bolt says that it struck just when one of its segments ends in a target. It stops there, and it never has more segments than you allowed.
 - **Only the channel flashes.** A segment only flashes if it's on the path from the origin to a point inside the target that was struck. Any other segment is just as bright whatever flashes you ask for, and is dark in each frame that starts after the afterglow.
 - **No flash is lost or shown twice.** A flash lasts from its delay until it has travelled the channel and faded. If the bolt struck, a frame or a run of frames has at least the light of the flashes that are wholly within it, and at most that of those that touch it, at your rate and cue. The frames of `frame_range` add up to exactly your flashes.
 - **The leader's light.** The rest of those frames' light adds up to exactly `leader_brightness`, unless the bolt has no segments.
-- **Lights.** There are never more than you allowed, and their ids are distinct and below that number. Each has a brightness above 0, and they add up to exactly the segments' total.
+- **Lights.** There are never more than you allowed, and their ids are distinct and below that number. Each has a brightness above 0, and they add up to exactly the segments' total. Each stands for a group of segments, is at the end of one of them, and is as bright as they are together.
 - **The shape** doesn't depend on the timing or the number of lights.
 
 The proofs are about the Stet library, and about calls that return. They stop at the C header, and don't say that a call ends or never panics.
@@ -68,7 +69,8 @@ The proofs are about the Stet library, and about calls that return. They stop at
 - How a flash is spread along the channel, and how it runs and fades over the frames that it touches. The same goes for the leader's taper and fading.
 - That frames outside `frame_range` are empty, and that a dark segment is only listed if it leads to a lit one.
 - The field, against a plain solver, and how the bolt follows it and the attractors.
-- That the lights are on the bolt, stay put, and light a distant point much as the segments do.
+- How the segments are grouped for the lights. So it's only tested that the lights are on the part that has grown, stay put, and light a distant point much as the segments do.
+- How much memory growing takes.
 - That known scenes and seeds still give the shapes and the light that they always have. tests/approved.tests has 31 small bolts, and the C++ tests have four larger ones.
 - That the same input gives the same frames, in any order and on several threads.
 - The C++ wrapper. Its tests check the tree, the obstacles, the flashes' path and the totals again on 2,000 random scenes and a large one.
