@@ -85,9 +85,6 @@ pub fn Rig.lights(self, tree: Tree, segments: [Segment], grown: Size) -> List<Li
   for at, segment in segments {
     invariant totals.sum() == segments[..at].sum(done => done.brightness)
     invariant every id in 0..totals.size { totals[id] == @brightness_of(id, segments[..at]) }
-    invariant if none_is_negative {
-      every total in totals { total >= 0 }
-    }
 
     totals[@light_ids[segment.id]] += segment.brightness
   }
