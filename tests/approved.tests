@@ -11,7 +11,7 @@ import ../core/timing { Flash, FrameRate, Timing }
 import ../lightning { Bolt }
 
 // Every segment glows in frame 100, which is the cue.
-fn film() -> Timing {
+pub fn film() -> Timing {
   Timing {
     rate: FrameRate { frames: 24_000, seconds: 1001 },
     cue: 100,
@@ -100,7 +100,7 @@ fn light_of(shot: Shot) -> u64 {
   hash(numbers)
 }
 
-fn hash(numbers: [Int]) -> u64 { fnv.hash_64(numbers.map(number => "{number}").join(" ")) }
+pub fn hash(numbers: [Int]) -> u64 { fnv.hash_64(numbers.map(number => "{number}").join(" ")) }
 
 test shape_of {
   :plain     => 0x10c9edad5171c165

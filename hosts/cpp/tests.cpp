@@ -131,6 +131,16 @@ static void check_staging(const Scene &scene, const Timing &timing, const Bolt &
   }
 }
 
+// Checks that only the last segment meets a target, and that it does just when the bolt has struck.
+static void check_targets(const Scene &scene, const Timing &timing, const Bolt &bolt) {
+  const std::vector<Segment> segments = bolt.frame(timing.cue).segments;
+  for (const Segment &segment : segments) {
+    const bool meets_target = std::any_of(scene.targets.begin(), scene.targets.end(),
+                                          [&](Region target) { return touches(segment.from, segment.to, target); });
+    CHECK(meets_target == (bolt.has_struck() && &segment == &segments.back()));
+  }
+}
+
 static Scene open_sky(uint16_t side) {
   Scene scene;
   scene.size = {side, side, side};
@@ -197,6 +207,32 @@ static void a_large_grid_keeps_the_rules() {
   CHECK(bolt.has_struck());
   check_bolt(scene, two_flashes(), 16, bolt);
   check_staging(scene, two_flashes(), bolt);
+}
+
+// Each has an attractor behind a target that's one cell thick.
+static void a_roof_and_a_wire_stop_every_bolt() {
+  Scene roof;
+  roof.size = {32, 32, 8};
+  roof.origin = {4, 27, 4};
+  for (int32_t i = 0; i < 32; i++) roof.targets.push_back({{i, i, 0}, {i, i, 7}});
+  roof.attractors = {{{{24, 4, 0}, {27, 7, 7}}, 1000}};
+
+  Scene wire;
+  wire.size = {32, 32, 32};
+  wire.origin = {16, 31, 16};
+  wire.targets = {{{0, 16, 16}, {31, 16, 16}}, {{0, 0, 0}, {31, 0, 31}}};
+  wire.attractors = {{{{15, 4, 15}, {17, 6, 17}}, 1000}};
+
+  for (auto [name, scene] : {std::pair{"roof", roof}, std::pair{"wire", wire}}) {
+    for (scene.seed = 0; scene.seed < 100; scene.seed++) {
+      context = std::string(name) + " with seed " + std::to_string(scene.seed);
+      const Bolt bolt(scene, two_flashes(), 8);
+      CHECK(bolt.has_struck());
+      check_targets(scene, two_flashes(), bolt);
+      check_bolt(scene, two_flashes(), 8, bolt);
+      check_staging(scene, two_flashes(), bolt);
+    }
+  }
 }
 
 static std::vector<int64_t> numbers_in(const Frame &frame) {
@@ -341,6 +377,7 @@ static void memory_depends_on_the_grid() {
 int main() {
   random_scenes_keep_the_rules();
   a_large_grid_keeps_the_rules();
+  a_roof_and_a_wire_stop_every_bolt();
   approved_shots_are_unchanged();
   threads_get_the_same_frames_in_any_order();
   errors_are_exceptions();

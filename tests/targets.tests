@@ -1,0 +1,132 @@
+// Bolts that meet thin targets. hosts/cpp/tests.cpp tries the roof and the wire with more seeds.
+//
+// The hashes are of segments and frames that artists have signed off, as in approved.tests.
+
+import ./approved { film, hash }
+import ../core/helpers { box, cell }
+import ../core/scene { Attractor, Scene }
+import ../core/segments { Segment }
+import ../core/space { Cell, GridSize }
+import ../core/tree { Point }
+import ../lightning { Bolt }
+
+// A slope that's one cell thick, with an attractor behind it.
+fn roof(seed: u64) -> Scene {
+  Scene {
+    size: GridSize { x: 32, y: 32, z: 8 },
+    origin: cell(4, 27, 4),
+    targets: List.filled_by(32, i => box(cell(i, i, 0), cell(i, i, 7))),
+    attractors: [Attractor { region: box(cell(24, 4, 0), cell(27, 7, 7)), strength: 1000.0 }],
+    seed,
+  }
+}
+
+// A wire above the ground, with an attractor between them.
+fn wire(seed: u64) -> Scene {
+  Scene {
+    size: GridSize { x: 32, y: 32, z: 32 },
+    origin: cell(16, 31, 16),
+    targets: [box(cell(0, 16, 16), cell(31, 16, 16)), box(cell(0, 0, 0), cell(31, 0, 31))],
+    attractors: [Attractor { region: box(cell(15, 4, 15), cell(17, 6, 17)), strength: 1000.0 }],
+    seed,
+  }
+}
+
+fn bolt_in(scene: Scene) -> Bolt { Bolt.new(scene, film(), 5) }
+
+// Returns all of a bolt's segments, so the one with the id n is at n - 1.
+fn on_cue(bolt: Bolt) -> List<Segment> { bolt.frame(film().cue).segments }
+
+fn cell_of(point: Point) -> Cell { cell(point.x / 1000, point.y / 1000, point.z / 1000) }
+
+fn hash_of_shape(segments: [Segment]) -> u64 {
+  hash(segments.flat_map(each => [each.id, each.parent else -1, each.to.x, each.to.y, each.to.z]))
+}
+
+fn hash_of_frames(bolt: Bolt) -> u64 {
+  var numbers = List<u64>()
+  for frame in bolt.all_frames() {
+    numbers.push(hash_of_shape(frame.segments))
+    numbers.push(hash(frame.segments.flat_map(each => [each.brightness, each.flash])))
+    for each in frame.lights {
+      at = each.position
+      numbers.push(hash([each.id, at.x, at.y, at.z, each.brightness]))
+    }
+  }
+
+  hash(numbers.map(number => Int(number >> 1)))
+}
+
+test "a segment that would cut through the roof strikes it" {
+  bolt = bolt_in(roof(1))
+  segments = on_cue(bolt)
+  expect hash_of_shape(segments[..14]) == 0xb4b88d54ca38de20
+  expect segments[14].from == Point { x: 15845, y: 16444, z: 4725 }
+  expect segments.size == 15 and cell_of(segments[14].to) == cell(16, 16, 4)
+  expect bolt.outcome() == :struck(16)
+}
+
+test "the last segment that the limit allows strikes like any other" {
+  bolt = bolt_in(Scene { ..roof(1), max_segments: 15 })
+  expect bolt.outcome() == :struck(16)
+  expect bolt.all_frames() == bolt_in(roof(1)).all_frames()
+}
+
+test "with one segment fewer, the bolt runs out" {
+  bolt = bolt_in(Scene { ..roof(1), max_segments: 14 })
+  expect bolt.outcome() == :out_of_segments
+  expect hash_of_frames(bolt) == 0xcf23aca003482ca1
+}
+
+test "a segment that would cross two of the roof's cells ends in the first" {
+  bolt = bolt_in(roof(10))
+  segments = on_cue(bolt)
+  expect hash_of_shape(segments[..17]) == 0x76e16f9fa74c8acf
+  expect segments[17].from == Point { x: 16502, y: 17464, z: 6682 }
+  expect segments.size == 18 and cell_of(segments[17].to) == cell(17, 17, 6)
+  expect bolt.outcome() == :struck(17)
+}
+
+test "a branch that would cut through the wire strikes it on cue, and carries the flashes" {
+  bolt = bolt_in(wire(59))
+  segments = on_cue(bolt)
+  expect hash_of_shape(segments[..23]) == 0xecb70c2cfb4f803a
+  expect segments[23].from == Point { x: 15498, y: 16807, z: 15842 }
+  expect segments[23].parent is some(parent) and segments[parent].id == 22
+  expect segments.size == 24 and cell_of(segments[23].to) == cell(15, 16, 16)
+  expect bolt.outcome() == :struck(0)
+  expect bolt.frame(film().cue - 1).segments.all(each => each.id != 24)
+
+  var path = Set<Size>(), next: Size? = 23
+  while next is some(at) {
+    path.add(segments[at].id)
+    next = segments[at].parent
+  }
+
+  flashing = bolt.all_frames().flat_map(frame => frame.segments.filter(each => each.flash > 0))
+  expect Set.of(flashing.map(each => each.id)) == path
+  expect flashing.sum(each => each.flash) == film().flashes.sum(flash => Int(flash.brightness))
+}
+
+test "a bolt that first meets the roof by ending in it keeps its frames" {
+  bolt = bolt_in(roof(0))
+  segments = on_cue(bolt)
+  expect segments.size == 13 and segments[12].to == Point { x: 15649, y: 15563, z: 5604 }
+  expect bolt.outcome() == :struck(15)
+  expect hash_of_frames(bolt) == 0x95c6e46a61311891
+}
+
+test "a segment that crosses one target and ends in another strikes the one that it ends in" {
+  bolt = bolt_in(Scene {
+    size: GridSize { x: 16, y: 16, z: 16 },
+    origin: cell(8, 15, 8),
+    targets: [box(cell(0, 0, 0), cell(7, 0, 15)), box(cell(8, 0, 0), cell(15, 0, 15))],
+    seed: 50,
+  })
+
+  segments = on_cue(bolt)
+  expect segments.size == 15 and segments[14].from == Point { x: 8564, y: 1556, z: 5232 }
+  expect segments[14].to == Point { x: 7225, y: 192, z: 5318 }
+  expect bolt.outcome() == :struck(0)
+  expect hash_of_frames(bolt) == 0x86f75d2a1efb709a
+}
