@@ -58,7 +58,8 @@ export fn Bolt.new(scene: Scene, timing: Timing, max_lights: u32) -> Bolt fails 
       and timing.rate.seconds > 0
       and max_lights > 0)
 
-  // A bolt that reached a target never reports a miss, which would lose its flashes.
+  // **Never through a target.** A bolt that met one stops there, and never reports a miss, which
+  // would lose its flashes.
   claim if succeeds { is_true_of(result.outcome(), result.growth.tree, scene) }
 
   // The timing, limit, grid, origin, obstacles and target that `frame` speaks of are the caller's.

@@ -6,7 +6,7 @@ import ./problem { Problem }
 import ./scene { Scene }
 import ./sources { Sources }
 import ./space { Cell, Region, Space }
-import ./tree { Inside, Joint, Offset, Tree, middle_of, units_per_cell }
+import ./tree { Inside, Joint, Offset, Tree, middle_of, misses, units_per_cell }
 
 // Why a bolt stopped growing.
 pub type Outcome =
@@ -17,12 +17,15 @@ pub type Outcome =
 // If the bolt struck a target, it did so with the tree's tip.
 pub data Growth { tree: Tree, outcome: Outcome }
 
-// Whether a bolt stopped as soon as it entered a target or used up its segments, and says so.
+// Whether a bolt stopped as soon as it met a target or used up its segments, and says so.
 pub spec fn is_true_of(outcome: Outcome, tree: Tree, scene: Scene) -> Bool {
   last = tree.joints[tree.tip()].cell
   is_within_limit = if scene.max_segments is some(limit) { tree.tip() <= limit } else { true }
   is_within_limit
     and (every id in 0..tree.tip() { is_in_no(scene.targets, tree.joints[id].cell) })
+    and (every id in 1..tree.joints.size {
+      (id == tree.tip() and outcome is :struck(_)) or misses_all(scene.targets, tree.joints, id)
+    })
     and match outcome {
       :struck(at) => at < scene.targets.size
         and scene.targets[at].has(last)
@@ -35,6 +38,13 @@ pub spec fn is_true_of(outcome: Outcome, tree: Tree, scene: Scene) -> Bool {
 
 spec fn is_in_no(regions: [Region], cell: Cell) -> Bool {
   every region in regions { not region.has(cell) }
+}
+
+// Whether no point of the segment that leads to a joint is in a target or on its surface.
+spec fn misses_all(targets: [Region], joints: [Joint], id: Int) -> Bool {
+  joint = joints.get(id) else return false
+  parent = joints.get(joint.parent) else return false
+  every target in targets { misses(parent.point(), joint.point(), target) }
 }
 
 // How far a joint may be from the middle of its cell, along each axis.

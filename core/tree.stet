@@ -178,14 +178,27 @@ pub fn Tree.path_to_tip(self) -> List<Bool> {
   is_on_path
 }
 
-// **Never in an obstacle.** Not one point of a line that passes by a region is in it or on it. The
-// point is `part / whole` of the way along, and everything is scaled by `whole` to keep it exact.
+// **Never in an obstacle.** Not one point of a line that passes by a region is in it or on it.
 pub proof fn no_point_enters(from: Point, to: Point, region: Region, part: Int, whole: Int) {
-  require passes_by(from, to, region), not region.is_empty(), 0 <= part <= whole, whole > 0
+  require passes_by(from, to, region)
 
-  claim not (is_within(from.x, to.x, part, whole, region.low.x, region.high.x)
+  claim not meets_at(from, to, region, part, whole)
+}
+
+// Whether no point of the line between two points is in a region or on its surface.
+pub spec fn misses(from: Point, to: Point, region: Region) -> Bool {
+  every part: Int, whole: Int { not meets_at(from, to, region, part, whole) }
+}
+
+// Whether the point that's `part / whole` of the way along a line is in a region or on its surface.
+// Everything is scaled by `whole` to keep it exact.
+pub spec fn meets_at(from: Point, to: Point, region: Region, part: Int, whole: Int) -> Bool {
+  0 <= part <= whole
+    and whole > 0
+    and not region.is_empty()
+    and is_within(from.x, to.x, part, whole, region.low.x, region.high.x)
     and is_within(from.y, to.y, part, whole, region.low.y, region.high.y)
-    and is_within(from.z, to.z, part, whole, region.low.z, region.high.z))
+    and is_within(from.z, to.z, part, whole, region.low.z, region.high.z)
 }
 
 spec fn is_within(from: Int, to: Int, part: Int, whole: Int, low: Int, high: Int) -> Bool {

@@ -193,6 +193,7 @@ static void random_scenes_keep_the_rules() {
     const Bolt bolt(scene, timing, max_lights);
     check_bolt(scene, timing, max_lights, bolt);
     check_staging(scene, timing, bolt);
+    check_targets(scene, timing, bolt);
     (bolt.has_struck() ? struck : missed)++;
   }
   CHECK(struck > 500 && missed > 500);
@@ -207,6 +208,36 @@ static void a_large_grid_keeps_the_rules() {
   CHECK(bolt.has_struck());
   check_bolt(scene, two_flashes(), 16, bolt);
   check_staging(scene, two_flashes(), bolt);
+  check_targets(scene, two_flashes(), bolt);
+}
+
+// A strong attractor draws the bolt past many specks, wires and sheets, some of them in obstacles.
+static void thin_targets_stop_the_bolt() {
+  for (unsigned seed = 0; seed < 1000; seed++) {
+    context = "thin targets " + std::to_string(seed);
+    std::mt19937 random(seed);
+    const auto below = [&](int limit) { return int32_t(random() % limit); };
+
+    Scene scene;
+    scene.size = {12, 12, uint16_t(1 + below(8))};
+    scene.origin = {below(12), 11, below(scene.size.z)};
+    const auto thin_box = [&] {
+      const auto extra = [&] { return below(3) == 0 ? below(6) : 0; };
+      const Cell low{below(12), below(10), below(scene.size.z)};
+      return Region{low, {low.x + extra(), low.y, low.z + extra()}};
+    };
+    for (int count = 1 + below(30); count > 0; count--) scene.targets.push_back(thin_box());
+    for (int count = below(10); count > 0; count--) scene.obstacles.push_back(thin_box());
+    scene.attractors = {{{{0, 0, 0}, {below(12), 0, 7}}, std::pow(10.f, float(below(12)))}};
+    scene.branching = below(11) / 10.f;
+    scene.seed = seed;
+    if (below(5) == 0) scene.max_segments = below(20);
+
+    const Bolt bolt(scene, two_flashes(), 4);
+    check_targets(scene, two_flashes(), bolt);
+    check_bolt(scene, two_flashes(), 4, bolt);
+    check_staging(scene, two_flashes(), bolt);
+  }
 }
 
 // Each has an attractor behind a target that's one cell thick.
@@ -377,6 +408,7 @@ static void memory_depends_on_the_grid() {
 int main() {
   random_scenes_keep_the_rules();
   a_large_grid_keeps_the_rules();
+  thin_targets_stop_the_bolt();
   a_roof_and_a_wire_stop_every_bolt();
   approved_shots_are_unchanged();
   threads_get_the_same_frames_in_any_order();
