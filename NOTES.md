@@ -8,9 +8,8 @@ SPEC.md is a short brief, so these were decided without the owner.
 - **What if no target can be reached?** Here that isn't an error. The bolt says that it missed, and has no return flashes.
 - **Should an artist be able to force a route?** Here attractors only pull, so the bolt may take them in any order. Forcing one would need a new kind of input, such as an ordered list of places.
 
-These three are faults, but mending one would reshape the bolts that have it, which rule 8 forbids until I ask.
+These two are faults, but mending one would reshape the bolts that have it, which rule 8 forbids until I ask.
 
-- **Should a bolt stop when it cuts across a target?** It only stops when a segment ends in one. A strong attractor can draw it over a target's corner, or right through a thin, sloping one. With a 45° slope that's one cell thick and an attractor of 1,000 behind it, 47 of 100 seeds went through. The alternative is to end the bolt where it crosses, which would change about 3 in 1,000 random scenes.
 - **Should a strong enough attractor be felt from any distance?** The field is only solved for a few times the distance to the nearest target. With a target 8 cells away, an attractor 55 cells away does nothing, even at the greatest strength. The alternative is to solve it as far as the farthest attractor, which is slower.
 - **Do I need a way of more than 20,000 cells to the target?** Beyond about that, rounding spoils the field, and growing slows sharply. A grid of 30,000 × 3 × 3 takes three minutes. Storing the field more precisely cuts that to 16 s, but takes more memory and may reshape any bolt.
 
@@ -23,11 +22,16 @@ These three are faults, but mending one would reshape the bolts that have it, wh
 6. No flash is lost or shown twice, however short it is and whatever the frame rate.
 7. The same input gives the same frame, in whatever order I ask for the frames.
 8. A change to the library never reshapes the bolt that a scene and seed give, unless I ask for that.
+9. No segment but the last ever meets a target, and the bolt says that it struck just when a segment meets one. A segment meets a target if any point of it is in one of the target's cells, or on that cell's surface.
 
 ## Other rules
 - An obstacle wins where it overlaps a target or an attractor, and a target wins over an attractor. So a solid thing that should be struck needs a target that sticks out of it.
 - The bolt stays in the grid, and can't slip between obstacles that touch at an edge or a corner.
-- It starts in the middle of the origin's cell, and stops with the first segment that ends in a target. If several targets share that cell, it has struck the first in the list.
+- It starts in the middle of the origin's cell.
+- A segment that ends in a target strikes there, even if it crosses another target on the way.
+- Any other segment that meets a target keeps its start, and ends in the first target cell that it met. Of several that it met at the same point, it takes one whose target is first in the list. Its end has the same place within that cell as it would have had in the cell that it was heading for.
+- If several targets share the cell where the bolt ends, it has struck the first in the list.
+- An attractor is only touched by a segment that ends in it.
 - When a branch touches an attractor, the other branches stop growing. If that branch then strays or meets a dead end, the bolt sprouts again wherever the field is strongest.
 - An attractor that holds the origin, or that can't be reached, is ignored. One that's weaker than the field around it pushes the bolt away.
 - With no target in reach, the bolt visits every attractor that it can, and then fizzles on the cue. If there are none, it has no segments and gives no light at all.

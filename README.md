@@ -44,7 +44,7 @@ int main() {
 ```
 - **Space.** You give boxes of cells. Positions come back in thousandths of a cell, for you to move into your world.
 - **Guiding.** A target ends the bolt. An attractor draws it until it's touched, and the bolt goes on from there. Attractors can't force a route. The pull depends on distance as well as strength, so a near one may be taken before one that's 100 times as strong, and a weak one may be passed by. One in a dead end may be touched only by a branch, which doesn't flash. One that's many times as far as the nearest target isn't felt, however strong it is. So look at the bolt that you get, and keep the scene and seed that you approve.
-- **Targets** only stop a segment that ends in them. A strong attractor can draw the bolt across a target's corner, or through a thin slope, so make a sloping target three cells thick.
+- **Targets** may be as thin as one cell. The first segment that meets one, even at an edge or a corner, is the bolt's last, and ends inside a target.
 - **Time.** A frame holds all the light from its start to the next frame's, so even the shortest flash is in one. Ask for frames in any order, from any thread. Changing the timing or the number of lights never changes the shape.
 - **Brightness** is an amount of light, in a unit of your choice. A flash's is its total over the whole channel and all frames. Use numbers in the millions, so that each segment's whole-number share is smooth.
 - **Lights** keep their ids from frame to frame, and don't move once the bolt has grown.
@@ -84,7 +84,7 @@ Indexes and arithmetic that aren't proved safe are checked as the library runs. 
 | laws.stet | The claims that take several calls, such as the totals over all frames |
 | tests/approved.tests | Shapes and light that mustn't change |
 | core/space, distances, field, sources | The grid, and the electric field in it |
-| core/tree, leader, growth | The bolt's shape, and how it grows |
+| core/tree, leader, growth, strike | The bolt's shape, how it grows, and where it strikes |
 | core/timing, shares, glow, light_due | Which segment gives how much light, and when |
 | core/segments, rig | A frame's segments and lights |
 | core/scene, problem | The input, and why it may be refused |

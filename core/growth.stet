@@ -6,6 +6,7 @@ import ./problem { Problem }
 import ./scene { Scene }
 import ./sources { Sources }
 import ./space { Cell, Region, Space }
+import ./strike { strike_of }
 import ./tree { Inside, Joint, Offset, Tree, middle_of, misses, units_per_cell }
 
 // Why a bolt stopped growing.
@@ -98,8 +99,14 @@ fn grow_tree(edit tree: Tree, scene: Scene) -> Outcome {
 
       cell = choose_step(tree, field, parent, edit rng) else continue
       offset = Offset { x: jittered(edit rng), y: jittered(edit rng), z: jittered(edit rng) }
-      if not tree.extend(Joint { cell, offset, parent, round }) { panic("the step was allowed") }
-      if scene.targets.find_where(target => target.has(cell)) is some(at) { return :struck(at) }
+      var joint = Joint { cell, offset, parent, round }
+      strike = strike_of(scene.targets, tree.joints[parent], joint)
+
+      // With the same offset, the segment crosses the same faces as far as the cell that it struck,
+      // so it can't swing through another target. That cell is open, like all those around a step.
+      if strike is some(found) { joint.cell = found.cell }
+      if not tree.extend(joint) { panic("the step was allowed") }
+      if strike is some(found) { return :struck(found.target) }
 
       if sources.discharge_at(cell) {
         if sources.is_empty() { return :fizzled }

@@ -17,8 +17,8 @@ pub data Scene {
   origin: Cell,
   // The bolt never enters these, even where they overlap something that draws it.
   obstacles: List<Region> = [],
-  // The bolt stops growing as soon as a segment ends in one of these. A segment can cut across a
-  // corner, so make a sloping one three cells thick.
+  // The bolt stops growing as soon as a segment meets one of these, even at an edge or a corner.
+  // That segment then ends inside a target.
   targets: List<Region> = [],
   attractors: List<Attractor> = [],
   // From 0, for a single channel, to 1, for a thicket.

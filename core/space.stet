@@ -154,7 +154,7 @@ pub fn Space.can_step(self, from: Cell, to: Cell) -> Bool {
     and @is_open(Cell { ..to, z: from.z })
 }
 
-fn are_touching(a: Cell, b: Cell) -> Bool {
+pub fn are_touching(a: Cell, b: Cell) -> Bool {
   (Int(a.x) - b.x).abs() <= 1 and (Int(a.y) - b.y).abs() <= 1 and (Int(a.z) - b.z).abs() <= 1
 }
 
