@@ -55,7 +55,8 @@ Growing takes about 0.03 s on a grid of 64³ cells, 0.6 s on 128³ and 14 s on 2
 Input is refused just when it has one of the faults in core/problem.stet, though which one is named is only tested. For every bolt that's accepted, and every frame that's returned:
 - **A tree.** Each segment starts at the origin, or at the end of an earlier segment in that frame. No two end in the same place, none ends at the origin, and all are in the grid.
 - **Obstacles.** No point of a segment, and no light, is in an obstacle or on its surface.
-- **The outcome.** The bolt says that it struck just when one of its segments ends in a target. It stops there, and it never has more segments than you allowed.
+- **Targets.** No segment but the last meets a target, which means that no point of it is in one or on its surface.
+- **The outcome.** The bolt says that it struck just when a segment meets a target. That segment then ends inside a target, and the outcome names the first in the list that has its cell. The bolt never has more segments than you allowed.
 - **Only the channel flashes.** A segment only flashes if it's on the path from the origin to a point inside the target that was struck. Any other segment is just as bright whatever flashes you ask for, and is dark in each frame that starts after the afterglow.
 - **No flash is lost or shown twice.** A flash lasts from its delay until it has travelled the channel and faded. If the bolt struck, a frame or a run of frames has at least the light of the flashes that are wholly within it, and at most that of those that touch it, at your rate and cue. The frames of `frame_range` add up to exactly your flashes.
 - **The leader's light.** The rest of those frames' light adds up to exactly `leader_brightness`, unless the bolt has no segments.
@@ -66,6 +67,7 @@ The proofs are about the Stet library, and about calls that return. They stop at
 
 ## What's only tested
 - That the bolt strikes whenever there's a way to a target, that it does so on cue, and that growing ends without a panic.
+- That the last segment goes to the cell that it struck, and that the bolt is otherwise as it would have been. Finding that cell is proved, in core/strike.stet: it's the one that the segment ends in, if that's a target's, or else the first that it meets.
 - How a flash is spread along the channel, and how it runs and fades over the frames that it touches. The same goes for the leader's taper and fading.
 - That frames outside `frame_range` are empty, and that a dark segment is only listed if it leads to a lit one.
 - The field, against a plain solver, and how the bolt follows it and the attractors.
@@ -73,7 +75,7 @@ The proofs are about the Stet library, and about calls that return. They stop at
 - How much memory growing takes.
 - That known scenes and seeds still give the shapes and the light that they always have. tests/approved.tests has 31 small bolts, and the C++ tests have four larger ones.
 - That the same input gives the same frames, in any order and on several threads.
-- The C++ wrapper. Its tests check the tree, the obstacles, the flashes' path and the totals again on 2,000 random scenes and a large one.
+- The C++ wrapper. Its tests check the tree, the obstacles, the targets, the flashes' path and the totals again on 3,000 random scenes and a large one.
 
 Indexes and arithmetic that aren't proved safe are checked as the library runs. In C++, a failed check while growing a bolt or making a frame throws `lightning::Stopped`, and a lack of memory throws `std::bad_alloc`.
 
@@ -83,6 +85,7 @@ Indexes and arithmetic that aren't proved safe are checked as the library runs. 
 | lightning.stet | What C++ calls, with the claims above |
 | laws.stet | The claims that take several calls, such as the totals over all frames |
 | tests/approved.tests | Shapes and light that mustn't change |
+| tests/targets.tests | Bolts that meet a thin roof or a wire |
 | core/space, distances, field, sources | The grid, and the electric field in it |
 | core/tree, leader, growth, strike | The bolt's shape, how it grows, and where it strikes |
 | core/timing, shares, glow, light_due | Which segment gives how much light, and when |

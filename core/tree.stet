@@ -201,7 +201,7 @@ pub spec fn meets_at(from: Point, to: Point, region: Region, part: Int, whole: I
     and is_within(from.z, to.z, part, whole, region.low.z, region.high.z)
 }
 
-spec fn is_within(from: Int, to: Int, part: Int, whole: Int, low: Int, high: Int) -> Bool {
+pub spec fn is_within(from: Int, to: Int, part: Int, whole: Int, low: Int, high: Int) -> Bool {
   scaled = from * (whole - part) + to * part
   low * units_per_cell * whole <= scaled <= (high + 1) * units_per_cell * whole
 }
