@@ -24,6 +24,7 @@ pub fn portions_of(growth: Growth) -> List<Portion> {
   portions =
     List.filled_by(tree.joints.size, id => Portion { leader: leader[id], flashes: flashes[id] })
 
+  // Pairing up the two lists of shares changes neither total.
   prove every amount: u32 {
     portions.sum(portion => portion.leader.of(amount)) == leader.sum(share => share.of(amount))
   }

@@ -64,6 +64,8 @@ pub fn segments_of(tree: Tree, glows: [Int], flashes: [Int]) -> List<Segment> {
 
     invariant segments.sum(segment => segment.brightness)
       == glows[1..id].sum() + flashes[1..id].sum()
+
+    // The flashes' part of that light adds up by itself too.
     invariant segments.sum(segment => segment.flash) == flashes[1..id].sum()
 
     positions.push(if is_shown[id] { segments.size } else { none })

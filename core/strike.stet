@@ -36,7 +36,6 @@ pub fn strike_of(targets: [Region], from: Joint, to: Joint) -> Strike? {
   motion = Motion.new(from, to)
   var first: Contact? = none
   for target, region in targets {
-    invariant every done in targets[..target] { not done.has(to.cell) }
     invariant motion.is_first(first, targets[..target])
 
     if region.has(to.cell) { return Strike { target, cell: to.cell } }

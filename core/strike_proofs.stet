@@ -54,11 +54,11 @@ proof fn stay_is_exact(
   claim is_within(start, end, part, whole, low, high)
     == ((low <= track.from <= high and before) or (low <= track.to <= high and after))
 
-  // The point's distance past the face is in proportion to the time since the crossing.
   face = max(track.from, track.to) * units_per_cell
   past_face = start * (whole - part) + end * part - face * whole
   since_crossing = part * duration - track.crossing * whole
   if track.from != track.to {
+    // The point's distance past the face is in proportion to the time since the crossing.
     prove past_face * duration == since_crossing * (end - start)
     if track.from < track.to {
       prove (past_face <= 0) == before and (past_face >= 0) == after
