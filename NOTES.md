@@ -1,17 +1,7 @@
 # Notes
 
 ## Open questions
-SPEC.md is a short brief, so these were decided without the owner.
-
-- **What is an attractor, as against a target?** Here a target ends the bolt, and an attractor only pulls on it, until the bolt touches it.
-- **Which frame gets a flash that falls between two?** Here the earlier one, so that a flash on the cue shows in the cue's own frame.
-- **What if no target can be reached?** Here that isn't an error. The bolt says that it missed, and has no return flashes.
-- **Should an artist be able to force a route?** Here attractors only pull, so the bolt may take them in any order. Forcing one would need a new kind of input, such as an ordered list of places.
-
-These two are faults, but mending one would reshape the bolts that have it, which rule 8 forbids until I ask.
-
-- **Should a strong enough attractor be felt from any distance?** The field is only solved for a few times the distance to the nearest target. With a target 8 cells away, an attractor 55 cells away does nothing, even at the greatest strength. The alternative is to solve it as far as the farthest attractor, which is slower.
-- **Do I need a way of more than 20,000 cells to the target?** Beyond about that, rounding spoils the field, and growing slows sharply. A grid of 30,000 × 3 × 3 takes three minutes. Storing the field more precisely cuts that to 16 s, but takes more memory and may reshape any bolt.
+None.
 
 ## Rules that must always hold
 1. The bolt is always a tree joined to its origin, in every frame.
@@ -34,7 +24,8 @@ These two are faults, but mending one would reshape the bolts that have it, whic
 - An attractor is only touched by a segment that ends in it.
 - When a branch touches an attractor, the other branches stop growing. If that branch then strays or meets a dead end, the bolt sprouts again wherever the field is strongest.
 - An attractor that holds the origin, or that can't be reached, is ignored. One that's weaker than the field around it pushes the bolt away.
-- With no target in reach, the bolt visits every attractor that it can, and then fizzles on the cue. If there are none, it has no segments and gives no light at all.
+- A target that can't be reached isn't an error. With no target in reach, the bolt misses, and has no return flashes. It visits every attractor that it can, and then fizzles on the cue. If there are none, it has no segments and gives no light at all.
+- A flash that falls between two frames goes to the earlier one, so a flash on the cue shows in the cue's own frame.
 - Branches glow until the afterglow ends. They may overlap a flash in time, but get none of its light.
 - A frame lists a dark segment only if that joins a glowing one to the origin. It leaves out a light that's off.
 - While the bolt grows, a light may jump from one branch to another, to stay on the segments that it stands for.
