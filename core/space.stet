@@ -15,6 +15,16 @@ pub fn Region.has(self, cell: Cell) -> Bool {
 
 pub fn Region.is_empty(self) -> Bool { @low.x > @high.x or @low.y > @high.y or @low.z > @high.z }
 
+// Whether a region is wholly to one side of another.
+pub fn Region.is_beside(self, other: Region) -> Bool {
+  @low.x > other.high.x
+    or @high.x < other.low.x
+    or @low.y > other.high.y
+    or @high.y < other.low.y
+    or @low.z > other.high.z
+    or @high.z < other.low.z
+}
+
 // Returns the cells that are in both regions.
 pub fn Region.overlap(self, other: Region) -> Region {
   Region { low: highest(@low, other.low), high: lowest(@high, other.high) }

@@ -3,7 +3,7 @@
 
 part strike_proofs
 
-import ./space { Cell, Region, are_touching }
+import ./space { Cell, Region, are_touching, span }
 import ./tree { Inside, Joint, Point, is_within, meets_at, misses, units_per_cell }
 
 // The position of a target in the scene's list, and the cell of it where the bolt ends.
@@ -34,10 +34,13 @@ pub fn strike_of(targets: [Region], from: Joint, to: Joint) -> Strike? {
   }
 
   motion = Motion.new(from, to)
+  around = span(from.cell, to.cell)
   var first: Contact? = none
   for target, region in targets {
     invariant motion.is_first(first, targets[..target])
 
+    // This is only for speed. A mesh may have a target for each cell, and nearly all are far away.
+    if region.is_beside(around) { continue }
     if region.has(to.cell) { return Strike { target, cell: to.cell } }
 
     time = motion.entry_to(region) else continue
