@@ -13,6 +13,9 @@ None.
 7. The same input gives the same frame, in whatever order I ask for the frames.
 8. A change to the library never reshapes the bolt that a scene and seed give, unless I ask for that.
 9. No segment but the last ever meets a target, and the bolt says that it struck just when a segment meets one. A segment meets a target if any point of it is in one of the target's cells, or on that cell's surface.
+10. When a bolt strikes, the path that flashes runs through every waypoint, in order, at the segments that it reports.
+11. A bolt says that it's blocked only when there's no way to the waypoint that it names.
+12. A scene with no route, or an empty one, gives the same frames as it did before there were routes, and is no slower.
 
 ## Other rules
 - An obstacle wins where it overlaps a target or an attractor, and a target wins over an attractor. So a solid thing that should be struck needs a target that sticks out of it.
@@ -22,11 +25,25 @@ None.
 - Any other segment that meets a target keeps its start, and ends in the first target cell that it met. Of several that it met at the same point, it takes one whose target is first in the list. Its end has the same place within that cell as it would have had in the cell that it was heading for.
 - If several targets share the cell where the bolt ends, it has struck the first in the list.
 - An attractor is only touched by a segment that ends in it.
-- When a branch touches an attractor, the other branches stop growing. If that branch then strays or meets a dead end, the bolt sprouts again wherever the field is strongest.
+- When a branch touches an attractor, the other branches stop growing. If that branch then strays or meets a dead end, the bolt sprouts again wherever the field is strongest, though never from before the last waypoint that it passed.
 - An attractor that holds the origin, or that can't be reached, is ignored. One that's weaker than the field around it pushes the bolt away.
-- A target that can't be reached isn't an error. With no target in reach, the bolt misses, and has no return flashes. It visits every attractor that it can, and then fizzles on the cue. If there are none, it has no segments and gives no light at all.
+- A target that can't be reached isn't an error. With no target in reach, the bolt misses, and has no return flashes. It visits every attractor that it can, and then fizzles on the cue. If there are none, it stops at its last waypoint. With no route, it then has no segments and gives no light at all.
 - A flash that falls between two frames goes to the earlier one, so a flash on the cue shows in the cue's own frame.
 - Branches glow until the afterglow ends. They may overlap a flash in time, but get none of its light.
 - A frame lists a dark segment only if that joins a glowing one to the origin. It leaves out a light that's off.
 - While the bolt grows, a light may jump from one branch to another, to stay on the segments that it stands for.
 - Allowing no lights is refused, since they couldn't add up to the bolt's brightness.
+
+### Routes
+- A waypoint may hang over the grid's edge, and an inverted one is refused. A cell of an obstacle or a target isn't a waypoint's.
+- The bolt heads for one waypoint at a time, in order. The first segment that ends in that waypoint passes it, and entering a later one early counts for nothing.
+- That same end also passes the next waypoint if it's inside it, and so on. The origin passes waypoints in the same way.
+- All that grows after a waypoint is passed descends from the end that passed it. Older branches stop for good, but still glow.
+- Until the last waypoint is passed, targets don't draw the bolt, and no segment meets one.
+- The next waypoint pulls with a target's strength. No attractor makes the bolt skip it.
+- A way is a chain of cells that share faces, from where the last waypoint was passed, or else from the origin. It avoids the obstacles, the targets, and the cells that the bolt was in at that moment, which are the origin's and those where a segment ends.
+- If there's a way to the next waypoint, the bolt gets there. If there's none, it's blocked at once, even if it has just used up its segments. That's a miss, and not an error.
+- After the last waypoint, the bolt strikes whenever a way leads into a target.
+- Where it has room, the bolt keeps clear of later waypoints.
+- Between waypoints it's still jagged, differs by seed and forks as the branching says. It doesn't wander far or tangle.
+- A curve of 100 waypoints takes at most ten times as long as the same scene without it, and about as much memory.
