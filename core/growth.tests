@@ -192,6 +192,7 @@ test "a scene that makes no sense is refused" {
   expect grow(Scene { ..sky(), targets: [far, here] }) fails :origin_in_target(1)
   expect grow(Scene { ..sky(), obstacles: [inverted] }) fails :inverted_obstacle(0)
   expect grow(Scene { ..sky(), targets: [inverted] }) fails :inverted_target(0)
+  expect grow(Scene { ..sky(), route: [far, here, inverted] }) fails :inverted_waypoint(2)
   expect grow(Scene {
     ..sky(),
     attractors: [Attractor { region: inverted }],

@@ -13,6 +13,7 @@ pub type Problem =
   | branching_out_of_range
   | zero_in_frame_rate
   | no_lights_allowed
+  | inverted_waypoint(Size)
 
 pub Problem is Shown {
   fn text(self) -> Text {
@@ -23,6 +24,7 @@ pub Problem is Shown {
       :inverted_obstacle(at) => "obstacle {at} has its low corner above its high one"
       :inverted_target(at) => "target {at} has its low corner above its high one"
       :inverted_attractor(at) => "attractor {at} has its low corner above its high one"
+      :inverted_waypoint(at) => "waypoint {at} has its low corner above its high one"
       :bad_strength(at) => "attractor {at} needs a finite strength above 0"
       :branching_out_of_range => "the branching has to be from 0 to 1"
       :zero_in_frame_rate => "neither part of the frame rate may be 0"

@@ -27,6 +27,9 @@ pub data Scene {
   max_segments: u32? = none,
   // The same scene and seed always give the same bolt.
   seed: u64 = 0,
+  // Waypoints, which the bolt passes in this order before any target draws it. A cell of an
+  // obstacle or a target isn't a waypoint's.
+  route: List<Region> = [],
 }
 
 // Whether a bolt can be grown from it.
@@ -36,6 +39,7 @@ pub spec fn Scene.makes_sense(self) -> Bool {
     and @obstacles.all(each => not each.is_empty() and not each.has(@origin))
     and @targets.all(each => not each.is_empty() and not each.has(@origin))
     and @attractors.all(each => not each.region.is_empty() and 0.0 < each.strength < F32.infinity())
+    and @route.all(each => not each.is_empty())
 }
 
 pub fn Scene.check(self) fails Problem {
@@ -55,4 +59,6 @@ pub fn Scene.check(self) fails Problem {
     if attractor.region.is_empty() { fail :inverted_attractor(at) }
     if not 0.0 < attractor.strength < F32.infinity() { fail :bad_strength(at) }
   }
+
+  if @route.find_where(each => each.is_empty()) is some(at) { fail :inverted_waypoint(at) }
 }

@@ -41,6 +41,7 @@ struct Scene {
   float branching = 0.5f;
   std::optional<uint32_t> max_segments;
   uint64_t seed = 0;
+  std::vector<Region> route{};  // The braces spare a warning to callers who list only the fields above.
 };
 
 // Times are in microseconds.
@@ -104,6 +105,7 @@ inline lightning_Scene lend(const Scene &scene) {
   lent.branching = scene.branching;
   lent.max_segments = {scene.max_segments.has_value(), scene.max_segments.value_or(0)};
   lent.seed = scene.seed;
+  lent.route = lend<lightning_RegionList>(scene.route);
   return lent;
 }
 

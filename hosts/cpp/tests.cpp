@@ -149,6 +149,14 @@ static Scene open_sky(uint16_t side) {
   return scene;
 }
 
+static Region around(int32_t x, int32_t y, int32_t z) { return {{x - 1, y - 1, z - 1}, {x + 1, y + 1, z + 1}}; }
+
+static Scene zigzag() {
+  Scene scene = open_sky(64);
+  scene.route = {around(12, 52, 32), around(50, 42, 32), around(14, 30, 32), around(52, 18, 32), around(20, 8, 32)};
+  return scene;
+}
+
 static Timing two_flashes() {
   Timing timing;
   timing.cue = 1001;
@@ -363,6 +371,9 @@ static void errors_are_exceptions() {
   buried.obstacles = {{{0, 1, 0}, {0, 1, 0}}, {buried.origin, buried.origin}};
   CHECK(error_from<Refused>(buried) == "the origin is in obstacle 1");
   CHECK(error_from<Refused>(Scene{}) == "the origin is outside the grid");
+  Scene inverted = zigzag();
+  inverted.route[3] = {{53, 17, 31}, {51, 19, 33}};
+  CHECK(error_from<Refused>(inverted) == "waypoint 3 has its low corner above its high one");
   CHECK(error_from<std::bad_alloc>(open_sky(65535), 100 << 20) == std::bad_alloc().what());
   CHECK(error_from<std::bad_alloc>(open_sky(100), 5 << 20) == std::bad_alloc().what());
 
