@@ -96,6 +96,10 @@ export fn Bolt.new(scene: Scene, timing: Timing, max_lights: u32) -> Bolt fails 
 // Only a bolt that struck a target has return flashes.
 export fn Bolt.outcome(self) -> Outcome { @growth.outcome }
 
+// The id of the segment that passed each waypoint, or 0 if the origin did. Waypoints are passed in
+// order, so if the bolt stopped early, the list only has the first of them.
+export fn Bolt.passes(self) -> List<Size> { @growth.passes }
+
 // Every frame outside this range is empty.
 export fn Bolt.frame_range(self) -> FrameRange {
   spec from = start_of_frame(@timing.rate, @timing.cue, result.first)

@@ -1,9 +1,12 @@
 // Grows a bolt one step at a time, and updates the field after each.
 
+part route
+
 import random { Rng }
 import ./leader { Leader, choose_step }
+import ./leg { leg_to }
 import ./problem { Problem }
-import ./scene { Scene }
+import ./scene { Attractor, Scene }
 import ./sources { Sources }
 import ./space { Cell, Region, Space }
 import ./strike { strike_of }
@@ -14,9 +17,11 @@ pub type Outcome =
   | struck(Size)  // It reached the target at this position in the scene's list.
   | fizzled       // Nothing that it can reach draws it any more.
   | out_of_segments
+  | blocked(Size)  // There's no way to the waypoint at this position in the route.
 
-// If the bolt struck a target, it did so with the tree's tip.
-pub data Growth { tree: Tree, outcome: Outcome }
+// If the bolt struck a target, it did so with the tree's tip. `passes` has the id of the joint
+// that passed each waypoint, as far as the bolt got.
+pub data Growth { tree: Tree, outcome: Outcome, passes: List<Size> = [] }
 
 // Whether a bolt stopped as soon as it met a target or used up its segments, and says so.
 pub spec fn is_true_of(outcome: Outcome, tree: Tree, scene: Scene) -> Bool {
@@ -31,7 +36,7 @@ pub spec fn is_true_of(outcome: Outcome, tree: Tree, scene: Scene) -> Bool {
       :struck(at) => at < scene.targets.size
         and scene.targets[at].has(last)
         and is_in_no(scene.targets[..at], last)
-      :fizzled => is_in_no(scene.targets, last)
+      :fizzled | :blocked(_) => is_in_no(scene.targets, last)
       :out_of_segments =>
         is_in_no(scene.targets, last) and scene.max_segments is some(limit) and tree.tip() == limit
     }
@@ -69,11 +74,18 @@ pub fn grow(scene: Scene) -> Growth fails Problem {
   scene.check()
   space = Space.new(scene.size, scene.obstacles)
   var tree = Tree.new(space, scene.origin) else panic("the origin was checked")
-  outcome = grow_tree(edit tree, scene)
-  Growth { tree, outcome }
+  var rng = random.new(scene.seed), passes = List<Size>()
+  outcome = if scene.route.is_empty() {
+    grow_tree(edit tree, scene, edit rng)
+  } else {
+    follow_route(edit tree, edit passes, scene, edit rng)
+  }
+
+  Growth { tree, outcome, passes }
 }
 
-fn grow_tree(edit tree: Tree, scene: Scene) -> Outcome {
+// Grows a bolt toward the targets, with no regard to the route.
+fn grow_tree(edit tree: Tree, scene: Scene, edit rng: Rng) -> Outcome {
   proved require tree.tip() == 0 and tree.joints[0].round == 0
   proved require is_in_no(scene.targets, tree.joints[0].cell)
 
@@ -87,7 +99,7 @@ fn grow_tree(edit tree: Tree, scene: Scene) -> Outcome {
 
   var sources = Sources.new(scene, tree.space) else return :fizzled
   var field = sources.field_around(tree)
-  var leader = Leader.new(F64(scene.branching)), rng = random.new(scene.seed)
+  var leader = Leader.new(F64(scene.branching))
   var round: Size = 0
   loop {
     invariant tree.joints[tree.tip()].round <= round

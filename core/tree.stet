@@ -74,23 +74,22 @@ pub type Tree { pub readonly space: Space, pub readonly joints: List<Joint>, tak
     joint.parent < @joints.size and @space.is_clear(@joints[joint.parent].cell, joint.cell)
   }
 
-// Returns a tree that's only the middle of the origin's cell, or none if that cell isn't open.
-pub fn Tree.new(take space: Space, origin: Cell) -> Tree? {
+const middle = Offset { x: units_per_cell / 2, y: units_per_cell / 2, z: units_per_cell / 2 }
+
+// Returns a tree that's only a point in the origin's cell, or none if that cell isn't open.
+pub fn Tree.new(take space: Space, origin: Cell, offset: Offset = middle) -> Tree? {
   claim (result is not none) == space.is_open(origin)
   claim if result is some(tree) {
     tree.space.obstacles == space.obstacles
       and tree.space.size == space.size
-      and tree.joints.size == 1
-      and tree.joints[0].round == 0
-      and tree.origin() == middle_of(origin)
+      and tree.joints == [Joint { cell: origin, offset, parent: 0 }]
+      and (offset != middle or tree.origin() == middle_of(origin))
   }
 
   if not space.is_open(origin) { return none }
 
   var taken = List.filled(space.size.cell_count(), false)
   taken[space.size.index(origin)] = true
-  middle = units_per_cell / 2
-  offset = Offset { x: middle, y: middle, z: middle }
   Tree { space, joints: [Joint { cell: origin, offset, parent: 0 }], taken }
 }
 

@@ -1,0 +1,151 @@
+// Bolts that follow a route. hosts/cpp/tests.cpp has the large scenes, and how they look.
+
+import ./approved { film }
+import ../core/growth { Growth, grow }
+import ../core/helpers { SmallRegion, box, cell, spot }
+import ../core/scene { Attractor, Scene }
+import ../core/space { Cell, GridSize, Region }
+import ../lightning { Bolt, Frame }
+
+// Segment n ends at y = 9 - n. Each waypoint is given by its lowest and highest y.
+fn tunnel(route: [(Int, Int)]) -> Scene {
+  Scene {
+    size: GridSize { x: 1, y: 10, z: 1 },
+    origin: cell(0, 9, 0),
+    targets: [spot(0, 0, 0)],
+    route: route.map(((low, high)) => box(cell(0, low, 0), cell(0, high, 0))),
+    seed: u64(each(0..30)),
+  }
+}
+
+fn bolt_in(scene: Scene) -> Bolt { Bolt.new(scene, film(), 5) }
+
+fn segment_count(bolt: Bolt) -> Int { bolt.frame(film().cue).segments.size }
+
+fn has_flash(frame: Frame) -> Bool { frame.segments.any(segment => segment.flash > 0) }
+
+test "the origin passes a waypoint, and one end may pass several" {
+  bolt = bolt_in(tunnel([(8, 9), (4, 6), (6, 7), (2, 2)]))
+  expect bolt.passes() == [0, 3, 3, 7]
+  expect bolt.outcome() == :struck(0) and segment_count(bolt) == 9
+}
+
+test "a waypoint that overlaps a target is passed outside it" {
+  bolt = bolt_in(tunnel([(0, 1)]))
+  expect bolt.passes() == [8]
+  expect bolt.outcome() == :struck(0) and segment_count(bolt) == 9
+}
+
+test "a waypoint that's all target, or outside the grid, can't be reached" {
+  bolt = bolt_in(tunnel([each((0, 0), (10, 12))]))
+  expect bolt.outcome() == :blocked(0) and bolt.passes().is_empty()
+  expect bolt.all_frames().all(frame => frame.segments.is_empty())
+}
+
+test "a bolt that blocks itself stops at once, even at its limit, and only glows" {
+  bolt = bolt_in(Scene { ..tunnel([(3, 3), (6, 6)]), max_segments: each(none, u32.of(6)) })
+  expect bolt.outcome() == :blocked(1) and bolt.passes() == [6] and segment_count(bolt) == 6
+  expect not bolt.all_frames().any(has_flash)
+  expect bolt.all_frames().sum(frame => frame.brightness) == film().leader_brightness
+}
+
+test "a bolt may run out of segments before a waypoint" {
+  bolt = bolt_in(Scene { ..tunnel([(3, 3), (6, 6)]), max_segments: 5 })
+  expect bolt.outcome() == :out_of_segments
+  expect bolt.passes().is_empty() and segment_count(bolt) == 5
+}
+
+fn sky() -> Scene {
+  Scene {
+    size: GridSize { x: 21, y: 20, z: 3 },
+    origin: cell(10, 19, 1),
+    targets: [box(cell(0, 0, 0), cell(20, 0, 2))],
+    route: [spot(3, 14, 1), spot(8, 6, 1)],
+  }
+}
+
+test "a route that the origin passes changes nothing" {
+  everywhere = box(cell(-2_147_483_648, 0, 0), cell(2_147_483_647, 19, 2))
+  growth = grow(Scene { ..sky(), route: [everywhere, everywhere] })
+  expect growth.passes == [0, 0]
+  expect growth.tree.joints == grow(Scene { ..sky(), route: [] }).tree.joints
+}
+
+test "a limit on segments only cuts the bolt short" {
+  whole = grow(sky())
+  limit = each(0, whole.passes[0], whole.passes[0] + 1, whole.passes[1], whole.tree.tip())
+  growth = grow(Scene { ..sky(), max_segments: u32(limit) })
+  expect growth.tree.joints == whole.tree.joints[..limit + 1]
+  expect growth.passes == whole.passes.filter(id => id <= limit)
+  expect growth.outcome == if limit == whole.tree.tip() { :struck(0) } else { :out_of_segments }
+}
+
+test "a strong attractor is touched on the way to a waypoint, and only once" {
+  lure = Attractor { region: box(cell(17, 15, 0), cell(19, 17, 2)), strength: 1e6 }
+  growth = grow(Scene { ..sky(), attractors: [lure], branching: 0.0, seed: each(1, 2, 3) })
+  expect growth.outcome == :struck(0)
+  expect growth.tree.joints[..growth.passes[0]].any(joint => lure.region.has(joint.cell))
+  expect not growth.tree.joints[growth.passes[0]..].any(joint => lure.region.has(joint.cell))
+}
+
+// The plain way to tell whether a way leads from a joint into any of the goals.
+fn has_way(scene: Scene, growth: Growth, from: Size, goals: [Region], walls: [Region]) -> Bool {
+  var found: List<Cell> = [growth.tree.joints[from].cell], next = 0
+  while next < found.size {
+    at = found[next]
+    for (x, y, z) in [(1, 0, 0), (-1, 0, 0), (0, 1, 0), (0, -1, 0), (0, 0, 1), (0, 0, -1)] {
+      to = cell(at.x + x, at.y + y, at.z + z)
+      is_closed =
+        walls.any(wall => wall.has(to)) or growth.tree.joints[..from].any(joint => joint.cell == to)
+      if scene.size.region().has(to) and not is_closed { _ = found.push_unique(to) }
+    }
+
+    next += 1
+  }
+
+  found.any(at => goals.any(goal => goal.has(at)))
+}
+
+type Few = List<SmallRegion> where it.size <= 5
+
+test "it passes its waypoints in order, for just as long as there's a way" (
+  walls: Few,
+  goals: Few,
+  route: Few,
+  lure: SmallRegion?,
+  is_flat: Bool,
+  seed: u8,
+) {
+  origin = cell(0, 0, 0)
+  scene = Scene {
+    size: GridSize { x: 7, y: 6, z: if is_flat { 1 } else { 4 } },
+    origin,
+    obstacles: walls.map(each => each.region()).filter(region => not region.has(origin)),
+    targets: goals.map(each => each.region()).filter(region => not region.has(origin)),
+    attractors: if lure is some(drawn) { [Attractor { region: drawn.region() }] } else { [] },
+    seed,
+    route: route.map(each => each.region()),
+  }
+
+  growth = grow(scene)
+  joints = growth.tree.joints
+  var last: Size = 0
+  for at, waypoint in scene.route {
+    if not has_way(scene, growth, last, [waypoint], scene.obstacles + scene.targets) {
+      expect growth.outcome == :blocked(at) and growth.passes.size == at
+      expect growth.tree.tip() == last
+      return
+    }
+
+    expect joints[last..].find_where(joint => waypoint.has(joint.cell)) == growth.passes[at] - last
+    last = growth.passes[at]
+    expect joints[last + 1..].all(joint => joint.parent >= last)
+  }
+
+  expect growth.passes.size == scene.route.size
+  if has_way(scene, growth, last, scene.targets, scene.obstacles) {
+    expect growth.outcome is :struck(_)
+  } else {
+    expect growth.outcome == :fizzled
+  }
+}
