@@ -147,6 +147,13 @@ class Bolt {
   bool has_struck() const { return outcome().kind == lightning_Outcome_struck; }
   FrameRange frame_range() const { return lightning_Bolt_frame_range(&bolt_); }
 
+  std::vector<int64_t> passes() const {
+    detail::Heap scratch;
+    lightning_IntList ids{};
+    scratch.run([&] { ids = lightning_Bolt_passes(&bolt_); });
+    return {ids.data, ids.data + ids.size};
+  }
+
   Frame frame(int64_t number) const {
     detail::Heap scratch;
     lightning_Frame made{};

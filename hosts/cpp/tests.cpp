@@ -6,6 +6,7 @@
 #include <cstdlib>
 #include <map>
 #include <random>
+#include <set>
 #include <thread>
 
 #include "lightning.hpp"
@@ -141,6 +142,37 @@ static void check_targets(const Scene &scene, const Timing &timing, const Bolt &
   }
 }
 
+// Checks that each waypoint was passed by the first end in it, and that all else grew from there.
+static void check_route(const Scene &scene, const Timing &timing, const Bolt &bolt) {
+  const std::vector<Segment> segments = bolt.frame(timing.cue).segments;
+  const std::vector<int64_t> passes = bolt.passes();
+  const auto end_of = [&](int64_t id) {
+    const auto middle = [](int64_t cell) { return cell * units_per_cell + units_per_cell / 2; };
+    return id > 0 ? segments.at(id - 1).to : Point{middle(scene.origin.x), middle(scene.origin.y), middle(scene.origin.z)};
+  };
+
+  size_t next = 0;
+  for (int64_t id = 0; id <= int64_t(segments.size()); id++) {
+    if (id > 0 && next > 0) {
+      const auto parent = segments[id - 1].parent;
+      CHECK((parent.is_some ? segments[parent.value].id : 0) >= passes[next - 1]);
+    }
+    while (next < scene.route.size() && touches(end_of(id), end_of(id), scene.route[next])) {
+      CHECK(next < passes.size() && passes[next++] == id);
+    }
+  }
+  CHECK(next == passes.size());
+
+  if (bolt.has_struck()) {
+    CHECK(passes.size() == scene.route.size());
+    for (int64_t id : passes) CHECK(id == 0 || segments[id - 1].flash > 0);
+  }
+  if (bolt.outcome().kind == lightning_Outcome_blocked) {
+    CHECK(size_t(bolt.outcome().blocked) == passes.size() && passes.size() < scene.route.size());
+    CHECK(int64_t(segments.size()) == (passes.empty() ? 0 : passes.back()));
+  }
+}
+
 static Scene open_sky(uint16_t side) {
   Scene scene;
   scene.size = {side, side, side};
@@ -272,6 +304,93 @@ static void a_roof_and_a_wire_stop_every_bolt() {
       check_staging(scene, two_flashes(), bolt);
     }
   }
+}
+
+// Grows a scene with each seed from 0 to 29, checks the rules, and then calls `check`.
+template <class Check> static void with_30_seeds(const char *name, Scene scene, Check check) {
+  Timing timing = two_flashes();
+  timing.leader_brightness = 1'000'000'000;
+  for (scene.seed = 0; scene.seed < 30; scene.seed++) {
+    context = std::string(name) + " with seed " + std::to_string(scene.seed);
+    const Bolt bolt(scene, timing, 8);
+    check_bolt(scene, timing, 8, bolt);
+    check_staging(scene, timing, bolt);
+    check_targets(scene, timing, bolt);
+    check_route(scene, timing, bolt);
+    check(bolt, bolt.frame(timing.cue).segments);
+  }
+}
+
+static double flashing_length(const std::vector<Segment> &segments) {
+  double length = 0;
+  for (const Segment &s : segments) {
+    if (s.flash > 0) length += std::hypot(s.to.x - s.from.x, s.to.y - s.from.y, s.to.z - s.from.z);
+  }
+  return length / units_per_cell;
+}
+
+static void the_zigzag_is_still_lightning() {
+  size_t all = 0, on_branches = 0;
+  std::set<double> lengths;
+  with_30_seeds("zigzag", zigzag(), [&](const Bolt &bolt, const auto &segments) {
+    CHECK(bolt.has_struck() && flashing_length(segments) < 360);
+    lengths.insert(flashing_length(segments));
+    all += segments.size();
+    for (const Segment &segment : segments) on_branches += segment.flash == 0;
+  });
+  CHECK(4 * on_branches >= all && lengths.size() == 30);
+
+  Scene lured = zigzag();
+  lured.attractors = {{around(55, 60, 55), 1e6f}};
+  with_30_seeds("lured zigzag", lured, [&](const Bolt &bolt, const auto &segments) {
+    CHECK(bolt.has_struck());
+    CHECK(std::any_of(segments.begin(), segments.end(),
+                      [](const Segment &s) { return touches(s.to, s.to, around(55, 60, 55)); }));
+  });
+}
+
+static void a_route_may_double_back() {
+  Scene scene = open_sky(64);
+  scene.route = {around(12, 20, 32), around(12, 50, 32), around(52, 50, 32), around(52, 15, 32)};
+  with_30_seeds("doubling back", scene, [](const Bolt &bolt, const auto &segments) {
+    CHECK(bolt.has_struck() && flashing_length(segments) < 340);  // The straight lines come to 168.
+  });
+
+  scene.route = {around(20, 40, 32), around(44, 40, 32), around(20, 40, 32)};
+  with_30_seeds("the same box", scene, [](const Bolt &bolt, const auto &) {
+    const std::vector<int64_t> passes = bolt.passes();
+    CHECK(bolt.has_struck() && 0 < passes[0] && passes[0] < passes[1] && passes[1] < passes[2]);
+  });
+}
+
+static void a_route_goes_around_targets() {
+  Scene scene = open_sky(64);
+  scene.origin = {4, 2, 32};
+  scene.targets.push_back({{30, 0, 0}, {30, 40, 63}});
+  scene.route = {around(58, 10, 32)};
+  with_30_seeds("low wall", scene, [](const Bolt &bolt, const auto &) { CHECK(bolt.has_struck()); });
+
+  scene.targets[1].high.y = 63;
+  with_30_seeds("high wall", scene, [](const Bolt &bolt, const auto &segments) {
+    CHECK(bolt.outcome().kind == lightning_Outcome_blocked && bolt.outcome().blocked == 0 && segments.empty());
+    const FrameRange range = bolt.frame_range();
+    for (int64_t number = range.first; number <= range.last; number++) CHECK(bolt.frame(number).brightness == 0);
+  });
+}
+
+static void a_miss_ends_at_the_last_waypoint_passed() {
+  Scene scene = zigzag();
+  scene.obstacles = {{{13, 29, 31}, {15, 31, 33}}};
+  with_30_seeds("filled waypoint", scene, [](const Bolt &bolt, const auto &segments) {
+    CHECK(bolt.outcome().kind == lightning_Outcome_blocked && bolt.outcome().blocked == 2);
+    CHECK(segments.back().id == bolt.passes().at(1));
+  });
+
+  scene = zigzag();
+  scene.targets = {};
+  with_30_seeds("no target", scene, [](const Bolt &bolt, const auto &segments) {
+    CHECK(bolt.outcome().kind == lightning_Outcome_fizzled && segments.back().id == bolt.passes().at(4));
+  });
 }
 
 static std::vector<int64_t> numbers_in(const Frame &frame) {
@@ -421,6 +540,10 @@ int main() {
   a_large_grid_keeps_the_rules();
   thin_targets_stop_the_bolt();
   a_roof_and_a_wire_stop_every_bolt();
+  the_zigzag_is_still_lightning();
+  a_route_may_double_back();
+  a_route_goes_around_targets();
+  a_miss_ends_at_the_last_waypoint_passed();
   approved_shots_are_unchanged();
   threads_get_the_same_frames_in_any_order();
   errors_are_exceptions();
