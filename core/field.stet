@@ -58,6 +58,12 @@ pub fn Field.new(space: Space, reach: Int) -> Field {
 
 fn leak_for(reach: Int) -> F64 { (falloff / F64(reach)).powi(2) }
 
+// How far away a source may still rival a target that's at the field's reach. A broad source is
+// felt from farther than a small one, so this allows for one that has a hundred times the effect.
+pub fn range_of(potential: F64, reach: Int) -> F64 {
+  F64(reach) * (1.0 + (100.0 * potential).ln() / falloff)
+}
+
 inline fn Strides.slot(self, cell: Cell) -> Int {
   Int(cell.x) + @row * cell.y + @layer * (Int(cell.z) + 1)
 }

@@ -4,7 +4,7 @@ part route
 
 import random { Rng }
 import ./leader { Leader, choose_step }
-import ./leg { leg_to }
+import ./leg { Leg }
 import ./problem { Problem }
 import ./scene { Attractor, Scene }
 import ./sources { Sources }

@@ -1,16 +1,83 @@
 // Plans the leg of a route that leads to one waypoint, as a scene whose only target is that
-// waypoint.
+// waypoint. It only has the part of the grid that the leg needs, so a short leg is quick to grow.
 
 import ./distances { Distances }
-import ./scene { Scene }
-import ./space { Region, Space }
+import ./field { range_of }
+import ./scene { Attractor, Scene }
+import ./space { Cell, GridSize, Region, Space, span }
+
+// The scene's cells are counted from `corner`, which is a cell of the caller's grid.
+pub data Leg { corner: Cell = Cell { x: 0, y: 0, z: 0 }, scene: Scene }
 
 // Returns none if there's no way from the scene's origin to the waypoint.
-pub fn leg_to(waypoint: Region, scene: Scene) -> Scene? {
-  leg = Scene { ..scene, obstacles: scene.obstacles + scene.targets, targets: [waypoint] }
-  if distance_to(waypoint, leg) is none { none } else { leg }
+pub fn Leg.to(waypoint: Region, scene: Scene) -> Leg? {
+  whole = Scene { ..scene, obstacles: scene.obstacles + scene.targets, targets: [waypoint] }
+  window = try window_for(whole)
+  Leg { corner: window.low, scene: cropped(whole, window) }
 }
 
-fn distance_to(region: Region, scene: Scene) -> Int? {
-  Distances.new(Space.new(scene.size, scene.obstacles), scene.origin).to(region)
+// The fewest cells that a window leaves on each side of the straight line.
+const min_margin = 2
+
+// Returns a part of the grid that has a way to the scene's target, or none if there's no way at
+// all.
+fn window_for(scene: Scene) -> Region? {
+  grid = scene.size.region()
+  var window = line_to(scene.targets[0], scene), margin: i32 = min_margin
+  loop {
+    window = window.widened(margin).overlap(grid)
+    if distance_in(cropped(scene, window)) is some(distance) {
+      return with_room(window, distance, scene)
+    }
+
+    if window == grid { return none }
+
+    margin *= 2
+  }
+}
+
+// Widens a window to take in the attractors that can be felt, and to leave room for branches.
+fn with_room(window: Region, distance: Int, scene: Scene) -> Region {
+  var wider = window
+  for attractor in scene.attractors {
+    line = line_to(attractor.region, scene)
+    if line.diagonal() <= range_of(F64(attractor.strength), distance) { wider = wider.joined(line) }
+  }
+
+  wider.widened(i32(distance / 4)).overlap(scene.size.region())
+}
+
+// Returns the box around the straight line from the origin to the nearest cell of a region.
+fn line_to(region: Region, scene: Scene) -> Region {
+  span(scene.origin, scene.size.region().nearest_to(region.nearest_to(scene.origin)))
+}
+
+// The length of the shortest way to the scene's target.
+fn distance_in(scene: Scene) -> Int? {
+  distances = Distances.new(Space.new(scene.size, scene.obstacles), scene.origin)
+  scene.targets.filter_map(target => distances.to(target)).min()
+}
+
+// Returns the part of a scene that's in a window, counted from the window's low corner.
+fn cropped(scene: Scene, window: Region) -> Scene {
+  last = window.high.minus(window.low)
+  Scene {
+    size: GridSize { x: u16(last.x + 1), y: u16(last.y + 1), z: u16(last.z + 1) },
+    origin: scene.origin.minus(window.low),
+    obstacles: scene.obstacles.filter_map(each => part_in(window, each)),
+    targets: scene.targets.filter_map(each => part_in(window, each)),
+    attractors: scene.attractors.filter_map(each => Attractor {
+      ..each,
+      region: try part_in(window, each.region),
+    }),
+    branching: scene.branching,
+    max_segments: scene.max_segments,
+  }
+}
+
+fn part_in(window: Region, region: Region) -> Region? {
+  if region.is_beside(window) { return none }
+
+  Region { low, high } = region.overlap(window)
+  Region { low: low.minus(window.low), high: high.minus(window.low) }
 }

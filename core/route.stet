@@ -15,9 +15,9 @@ fn follow_route(edit tree: Tree, edit passes: List<Size>, scene: Scene, edit rng
     }
 
     rest = rest_of(scene, tree, attractors)
-    if passes.size == scene.route.size { return grow_leg(edit tree, rest, edit rng) }
+    if passes.size == scene.route.size { return grow_leg(edit tree, Leg { scene: rest }, edit rng) }
 
-    leg = leg_to(scene.route[passes.size], rest) else return :blocked(passes.size)
+    leg = Leg.to(scene.route[passes.size], rest) else return :blocked(passes.size)
     match grow_leg(edit tree, leg, edit rng) {
       :struck(_) => {}
       :out_of_segments => return :out_of_segments
@@ -47,14 +47,21 @@ fn rest_of(scene: Scene, tree: Tree, attractors: [Attractor]) -> Scene {
 }
 
 // Grows a leg from the tree's tip, and returns how it ended in its own scene.
-fn grow_leg(edit tree: Tree, leg: Scene, edit rng: Rng) -> Outcome {
+fn grow_leg(edit tree: Tree, leg: Leg, edit rng: Rng) -> Outcome {
   (start, end) = (tree.tip(), tree.joints[tree.tip()])
-  space = Space.new(leg.size, leg.obstacles)
-  var shoot = Tree.new(space, leg.origin, end.offset) else panic("a leg starts in an open cell")
-  outcome = grow_tree(edit shoot, leg, edit rng)
+  Leg { corner, scene } = leg
+  space = Space.new(scene.size, scene.obstacles)
+  var shoot = Tree.new(space, scene.origin, end.offset) else panic("a leg starts in an open cell")
+  outcome = grow_tree(edit shoot, scene, edit rng)
 
   for joint in shoot.joints[1..] {
-    grafted = Joint { ..joint, parent: start + joint.parent, round: end.round + joint.round }
+    grafted = Joint {
+      cell: joint.cell.plus(corner),
+      offset: joint.offset,
+      parent: start + joint.parent,
+      round: end.round + joint.round,
+    }
+
     if not tree.extend(grafted) { panic("a leg avoids the obstacles and the bolt") }
   }
 

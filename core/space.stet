@@ -30,12 +30,38 @@ pub fn Region.overlap(self, other: Region) -> Region {
   Region { low: highest(@low, other.low), high: lowest(@high, other.high) }
 }
 
+// Returns the smallest region that has both.
+pub fn Region.joined(self, other: Region) -> Region {
+  Region { low: lowest(@low, other.low), high: highest(@high, other.high) }
+}
+
+// Adds this many cells on every side of a part of the grid.
+pub fn Region.widened(self, margin: i32) -> Region {
+  Region { low: @low.around(margin).low, high: @high.around(margin).high }
+}
+
+pub fn Region.nearest_to(self, cell: Cell) -> Cell { highest(@low, lowest(@high, cell)) }
+
+// The straight distance between the corner cells of a part of the grid.
+pub fn Region.diagonal(self) -> F64 {
+  Cell { x, y, z } = @high.minus(@low)
+  F64(Int(x) * x + Int(y) * y + Int(z) * z).sqrt()
+}
+
 pub inline fn Region.each_cell(self, visit: fn(Cell)) {
   for z in @low.z..=@high.z {
     for y in @low.y..=@high.y {
       for x in @low.x..=@high.x { visit(Cell { x, y, z }) }
     }
   }
+}
+
+pub fn Cell.plus(self, other: Cell) -> Cell {
+  Cell { x: @x + other.x, y: @y + other.y, z: @z + other.z }
+}
+
+pub fn Cell.minus(self, other: Cell) -> Cell {
+  Cell { x: @x - other.x, y: @y - other.y, z: @z - other.z }
 }
 
 // Returns the cube that reaches this far from a cell of the grid.

@@ -88,6 +88,13 @@ test "a strong attractor is touched on the way to a waypoint, and only once" {
   expect not growth.tree.joints[growth.passes[0]..].any(joint => lure.region.has(joint.cell))
 }
 
+test "a near waypoint is reached by a long way around" {
+  wall = box(cell(1, 17, 0), cell(20, 17, 2))
+  scene = Scene { ..sky(), origin: cell(19, 18, 1), route: [spot(19, 16, 1)] }
+  growth = grow(each(Scene { ..scene, obstacles: [wall] }, Scene { ..scene, targets: [wall] }))
+  expect growth.passes.size == 1 and growth.outcome is :struck(_)
+}
+
 // The plain way to tell whether a way leads from a joint into any of the goals.
 fn has_way(scene: Scene, growth: Growth, from: Size, goals: [Region], walls: [Region]) -> Bool {
   var found: List<Cell> = [growth.tree.joints[from].cell], next = 0

@@ -4,6 +4,7 @@
 #include <cmath>
 #include <cstdio>
 #include <cstdlib>
+#include <ctime>
 #include <map>
 #include <random>
 #include <set>
@@ -535,6 +536,32 @@ static void memory_depends_on_the_grid() {
   }
 }
 
+static Scene spiral() {
+  Scene scene = open_sky(128);
+  scene.seed = 3;
+  for (int i = 0; i < 100; i++) {
+    scene.route.push_back(around(std::lround(64 + 38 * std::cos(i / 5.0)), 120 - i, std::lround(64 + 38 * std::sin(i / 5.0))));
+  }
+  return scene;
+}
+
+// The memory limit is the one that a scene with no route is held to.
+static void a_long_route_takes_little_time_and_memory() {
+  context = "spiral";
+  const std::clock_t start = std::clock();
+  const Bolt bolt(spiral(), two_flashes(), 8, 16 * 130 * 130 * 130);
+  const std::clock_t between = std::clock();
+  Scene unguided = spiral();
+  unguided.route = {};
+  CHECK(Bolt(unguided, two_flashes(), 8).has_struck());
+  CHECK(between - start <= 10 * (std::clock() - between));
+
+  CHECK(bolt.has_struck());
+  check_bolt(spiral(), two_flashes(), 8, bolt);
+  check_targets(spiral(), two_flashes(), bolt);
+  check_route(spiral(), two_flashes(), bolt);
+}
+
 int main() {
   random_scenes_keep_the_rules();
   a_large_grid_keeps_the_rules();
@@ -549,5 +576,6 @@ int main() {
   errors_are_exceptions();
   memory_depends_on_the_grid();
   an_attractor_takes_no_more_memory();
+  a_long_route_takes_little_time_and_memory();
   std::puts("The C++ tests passed.");
 }
