@@ -9,11 +9,55 @@ import ./space { Cell, GridSize, Region, Space, span }
 // The scene's cells are counted from `corner`, which is a cell of the caller's grid.
 pub data Leg { corner: Cell = Cell { x: 0, y: 0, z: 0 }, scene: Scene }
 
+// A later waypoint with no more cells than this is easily filled, so it's worth any detour. The
+// bolt only goes around a larger one if it can do so within the leg's window.
+const small_waypoint = 27
+
 // Returns none if there's no way from the scene's origin to the waypoint.
-pub fn Leg.to(waypoint: Region, scene: Scene) -> Leg? {
+pub fn Leg.to(waypoint: Region, later: [Region], scene: Scene) -> Leg? {
   whole = Scene { ..scene, obstacles: scene.obstacles + scene.targets, targets: [waypoint] }
-  window = try window_for(whole)
-  Leg { corner: window.low, scene: cropped(whole, window) }
+  grid = scene.size.region()
+  ahead = later.filter(each => not each.is_beside(grid)).map(each => each.overlap(grid))
+
+  // One that's at either end of the leg may be unavoidable, and isn't worth a search of the grid.
+  small = ahead.filter(
+    each => each.cell_count() <= small_waypoint
+      and each.is_beside(waypoint)
+      and not each.has(scene.origin)
+  )
+  window = window_for(with_walls(whole, small)) else try window_for(whole)
+
+  // The smallest have the first claim. The cells around each come last, and keep it from being shut
+  // in.
+  nearby = ahead.filter(each => not each.is_beside(window)).sorted_by(each => each.cell_count())
+  wanted = nearby + nearby.map(each => each.widened(1))
+  Leg {
+    corner: window.low,
+    scene: keep_clear(cropped(whole, window), wanted.filter_map(each => part_in(window, each))),
+  }
+}
+
+// Walls off each of the regions in turn, unless that would leave no way to the scene's target. It
+// tries many at once, since there's usually room for all.
+fn keep_clear(take scene: Scene, regions: [Region]) -> Scene {
+  decreases regions.size
+
+  if regions.is_empty() { return scene }
+
+  walled = with_walls(scene, regions)
+  if distance_in(walled) is not none { return walled }
+  if regions.size == 1 { return scene }
+
+  half = regions.size / 2
+  keep_clear(keep_clear(scene, regions[..half]), regions[half..])
+}
+
+// Makes obstacles of some parts of the grid, apart from the origin's cell.
+fn with_walls(scene: Scene, regions: [Region]) -> Scene {
+  Scene {
+    ..scene,
+    obstacles: scene.obstacles + regions.flat_map(each => each.without(scene.origin)),
+  }
 }
 
 // The fewest cells that a window leaves on each side of the straight line.

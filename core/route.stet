@@ -17,7 +17,8 @@ fn follow_route(edit tree: Tree, edit passes: List<Size>, scene: Scene, edit rng
     rest = rest_of(scene, tree, attractors)
     if passes.size == scene.route.size { return grow_leg(edit tree, Leg { scene: rest }, edit rng) }
 
-    leg = Leg.to(scene.route[passes.size], rest) else return :blocked(passes.size)
+    next = passes.size
+    leg = Leg.to(scene.route[next], scene.route[next + 1..], rest) else return :blocked(next)
     match grow_leg(edit tree, leg, edit rng) {
       :struck(_) => {}
       :out_of_segments => return :out_of_segments

@@ -40,6 +40,26 @@ pub fn Region.widened(self, margin: i32) -> Region {
   Region { low: @low.around(margin).low, high: @high.around(margin).high }
 }
 
+// Returns regions that have all of this one's cells between them, except for a cell of the grid.
+pub fn Region.without(self, cell: Cell) -> List<Region> {
+  if not @has(cell) { return [self] }
+
+  [
+    Region { ..self, high: Cell { ..@high, x: cell.x - 1 } },
+    Region { ..self, high: Cell { ..@high, y: cell.y - 1 } },
+    Region { ..self, high: Cell { ..@high, z: cell.z - 1 } },
+    Region { ..self, low: Cell { ..@low, x: cell.x + 1 } },
+    Region { ..self, low: Cell { ..@low, y: cell.y + 1 } },
+    Region { ..self, low: Cell { ..@low, z: cell.z + 1 } },
+  ].filter(side => not side.is_empty())
+}
+
+// How many cells a part of the grid has.
+pub fn Region.cell_count(self) -> Int {
+  Cell { x, y, z } = @high.minus(@low)
+  (Int(x) + 1) * (Int(y) + 1) * (Int(z) + 1)
+}
+
 pub fn Region.nearest_to(self, cell: Cell) -> Cell { highest(@low, lowest(@high, cell)) }
 
 // The straight distance between the corner cells of a part of the grid.

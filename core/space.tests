@@ -31,3 +31,11 @@ test "a step can't jump a wall, or leave the grid" {
   expect not space.can_step(cell(0, 0, 0), cell(2, 0, 0))
   expect not space.can_step(cell(0, 0, 0), cell(-1, 0, 0))
 }
+
+test "a region without a cell has just its other cells" (drawn: SmallRegion, hole: SmallRegion) {
+  (region, gone) = (drawn.region(), hole.region().low)
+  sides = region.without(gone)
+  for at in cells_of(region.widened(1)) {
+    expect sides.any(side => side.has(at)) == (region.has(at) and at != gone)
+  }
+}

@@ -95,6 +95,36 @@ test "a near waypoint is reached by a long way around" {
   expect growth.passes.size == 1 and growth.outcome is :struck(_)
 }
 
+test "it keeps clear of a later waypoint, even if it has to cross a wider one" {
+  route = [spot(10, 3, 1), spot(10, 14, 1), box(cell(0, 8, 0), cell(20, 10, 2))]
+  growth = grow(Scene { ..sky(), route, branching: 1.0, seed: each(1, 2, 3) })
+  expect growth.outcome == :struck(0)
+  expect not growth.tree.joints[..growth.passes[0]].any(
+    joint => route[1].widened(1).has(joint.cell)
+  )
+}
+
+test "it takes a far door, and leaves the near one that's a later waypoint" {
+  door = spot(2, 17, 1)
+  scene = Scene {
+    ..sky(),
+    origin: cell(2, 19, 1),
+    obstacles: box(cell(0, 17, 0), cell(18, 17, 2)).without(door.low),
+    targets: [spot(0, 19, 1)],
+    route: [spot(2, 14, 1), door],
+    seed: each(1, 2, 3),
+  }
+
+  expect grow(scene).outcome == :struck(0)
+}
+
+test "it leaves room in a waypoint that it has to come back to" {
+  pair = box(cell(9, 15, 1), cell(10, 15, 1))
+  route = [pair, spot(4, 15, 1), pair]
+  growth = grow(Scene { ..sky(), origin: cell(16, 15, 1), route, seed: each(1, 2, 3) })
+  expect growth.passes.size == 3
+}
+
 // The plain way to tell whether a way leads from a joint into any of the goals.
 fn has_way(scene: Scene, growth: Growth, from: Size, goals: [Region], walls: [Region]) -> Bool {
   var found: List<Cell> = [growth.tree.joints[from].cell], next = 0

@@ -364,6 +364,18 @@ static void a_route_may_double_back() {
   });
 }
 
+static void later_waypoints_are_kept_clear() {
+  Scene scene = open_sky(64);
+  scene.branching = 1;
+  scene.route = {{{32, 20, 32}, {32, 20, 32}}, {{32, 30, 32}, {32, 30, 32}}};
+  with_30_seeds("one cell on the way", scene, [](const Bolt &bolt, const auto &) { CHECK(bolt.has_struck()); });
+
+  scene = open_sky(24);
+  scene.branching = 1;
+  for (int32_t y = 3; y < 20; y += 2) scene.route.push_back({{12, y, 12}, {12, y, 12}});
+  with_30_seeds("back up a ladder", scene, [](const Bolt &bolt, const auto &) { CHECK(bolt.has_struck()); });
+}
+
 static void a_route_goes_around_targets() {
   Scene scene = open_sky(64);
   scene.origin = {4, 2, 32};
@@ -569,6 +581,7 @@ int main() {
   a_roof_and_a_wire_stop_every_bolt();
   the_zigzag_is_still_lightning();
   a_route_may_double_back();
+  later_waypoints_are_kept_clear();
   a_route_goes_around_targets();
   a_miss_ends_at_the_last_waypoint_passed();
   approved_shots_are_unchanged();
