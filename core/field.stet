@@ -58,10 +58,10 @@ pub fn Field.new(space: Space, reach: Int) -> Field {
 
 fn leak_for(reach: Int) -> F64 { (falloff / F64(reach)).powi(2) }
 
-// How far away a source may still rival a target that's at the field's reach. A broad source is
-// felt from farther than a small one, so this allows for one that has a hundred times the effect.
-pub fn range_of(potential: F64, reach: Int) -> F64 {
-  F64(reach) * (1.0 + (100.0 * potential).ln() / falloff)
+// How much farther than a target a source may be, and still rival it. A broad source is felt from
+// farther than a small one, so this allows for one that has a hundred times the effect.
+pub fn lead_of(potential: F64, reach: Int) -> F64 {
+  F64(reach) * (100.0 * potential).ln() / falloff
 }
 
 inline fn Strides.slot(self, cell: Cell) -> Int {

@@ -85,7 +85,7 @@ pub fn grow(scene: Scene) -> Growth fails Problem {
 }
 
 // Grows a bolt toward the targets, with no regard to the route.
-fn grow_tree(edit tree: Tree, scene: Scene, edit rng: Rng) -> Outcome {
+fn grow_tree(edit tree: Tree, scene: Scene, edit rng: Rng, min_reach: Int = 1) -> Outcome {
   proved require tree.tip() == 0 and tree.joints[0].round == 0
   proved require is_in_no(scene.targets, tree.joints[0].cell)
 
@@ -97,7 +97,7 @@ fn grow_tree(edit tree: Tree, scene: Scene, edit rng: Rng) -> Outcome {
       and scene.targets[target].has(tree.joints[tree.tip()].cell)
   }
 
-  var sources = Sources.new(scene, tree.space) else return :fizzled
+  var sources = Sources.new(scene, tree.space, min_reach) else return :fizzled
   var field = sources.field_around(tree)
   var leader = Leader.new(F64(scene.branching))
   var round: Size = 0

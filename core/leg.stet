@@ -2,12 +2,15 @@
 // waypoint. It only has the part of the grid that the leg needs, so a short leg is quick to grow.
 
 import ./distances { Distances }
-import ./field { range_of }
+import ./field { lead_of }
 import ./scene { Attractor, Scene }
 import ./space { Cell, GridSize, Region, Space, span }
 
 // The scene's cells are counted from `corner`, which is a cell of the caller's grid.
-pub data Leg { corner: Cell = Cell { x: 0, y: 0, z: 0 }, scene: Scene }
+pub data Leg { corner: Cell = Cell { x: 0, y: 0, z: 0 }, scene: Scene, min_reach: Int = 1 }
+
+// A field that only reached a near waypoint would be so steep that every fork died at once.
+const short_leg_reach = 16
 
 // A later waypoint with no more cells than this is easily filled, so it's worth any detour. The
 // bolt only goes around a larger one if it can do so within the leg's window.
@@ -34,6 +37,7 @@ pub fn Leg.to(waypoint: Region, later: [Region], scene: Scene) -> Leg? {
   Leg {
     corner: window.low,
     scene: keep_clear(cropped(whole, window), wanted.filter_map(each => part_in(window, each))),
+    min_reach: short_leg_reach,
   }
 }
 
@@ -85,7 +89,8 @@ fn with_room(window: Region, distance: Int, scene: Scene) -> Region {
   var wider = window
   for attractor in scene.attractors {
     line = line_to(attractor.region, scene)
-    if line.diagonal() <= range_of(F64(attractor.strength), distance) { wider = wider.joined(line) }
+    lead = lead_of(F64(attractor.strength), max(distance, short_leg_reach))
+    if line.diagonal() <= F64(distance) + lead { wider = wider.joined(line) }
   }
 
   wider.widened(i32(distance / 4)).overlap(scene.size.region())

@@ -50,10 +50,10 @@ fn rest_of(scene: Scene, tree: Tree, attractors: [Attractor]) -> Scene {
 // Grows a leg from the tree's tip, and returns how it ended in its own scene.
 fn grow_leg(edit tree: Tree, leg: Leg, edit rng: Rng) -> Outcome {
   (start, end) = (tree.tip(), tree.joints[tree.tip()])
-  Leg { corner, scene } = leg
+  Leg { corner, scene, min_reach } = leg
   space = Space.new(scene.size, scene.obstacles)
   var shoot = Tree.new(space, scene.origin, end.offset) else panic("a leg starts in an open cell")
-  outcome = grow_tree(edit shoot, scene, edit rng)
+  outcome = grow_tree(edit shoot, scene, edit rng, min_reach)
 
   for joint in shoot.joints[1..] {
     grafted = Joint {

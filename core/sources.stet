@@ -12,11 +12,12 @@ const target_potential = 1.0
 pub type Sources {
   targets: List<Region>,
   attractors: List<Attractor>,  // The weakest comes first.
-  reach: Int,  // The distance to the nearest target, or with no target, to the farthest attractor.
+  // At least the distance to the nearest target, or with no target, to the farthest attractor.
+  reach: Int,
 }
 
 // Returns none if nothing draws the bolt away from its origin.
-pub fn Sources.new(scene: Scene, space: Space) -> Sources? {
+pub fn Sources.new(scene: Scene, space: Space, min_reach: Int) -> Sources? {
   distances = Distances.new(space, scene.origin)
   targets = scene.targets.filter(target => distances.to(target) is not none)
   attractors = scene.attractors
@@ -25,7 +26,7 @@ pub fn Sources.new(scene: Scene, space: Space) -> Sources? {
 
   nearest_target = targets.filter_map(target => distances.to(target)).min()
   reach = try (nearest_target else attractors.filter_map(each => distances.to(each.region)).max())
-  Sources { targets, attractors, reach }
+  Sources { targets, attractors, reach: max(reach, min_reach) }
 }
 
 pub fn Sources.is_empty(self) -> Bool { @targets.is_empty() and @attractors.is_empty() }

@@ -350,6 +350,24 @@ static void the_zigzag_is_still_lightning() {
   });
 }
 
+static void short_legs_fork_as_the_branching_says() {
+  Scene scene = open_sky(32);
+  scene.targets = {};
+  scene.origin = {2, 2, 16};
+  scene.route = {around(9, 2, 16), around(16, 5, 16), around(21, 10, 16), around(24, 17, 16), around(24, 24, 16)};
+
+  std::vector<int> forks;
+  for (float branching : {0.f, 0.5f, 1.f}) {
+    scene.branching = branching;
+    forks.push_back(0);
+    with_30_seeds("short legs", scene, [&](const Bolt &, const auto &segments) {
+      std::set<int64_t> parents;
+      for (const Segment &s : segments) forks.back() += !parents.insert(s.parent.is_some ? s.parent.value : -1).second;
+    });
+  }
+  CHECK(forks[0] == 0 && 30 <= forks[1] && forks[1] < forks[2]);
+}
+
 static void a_route_may_double_back() {
   Scene scene = open_sky(64);
   scene.route = {around(12, 20, 32), around(12, 50, 32), around(52, 50, 32), around(52, 15, 32)};
@@ -580,6 +598,7 @@ int main() {
   thin_targets_stop_the_bolt();
   a_roof_and_a_wire_stop_every_bolt();
   the_zigzag_is_still_lightning();
+  short_legs_fork_as_the_branching_says();
   a_route_may_double_back();
   later_waypoints_are_kept_clear();
   a_route_goes_around_targets();
