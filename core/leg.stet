@@ -30,15 +30,30 @@ pub fn Leg.to(waypoint: Region, later: [Region], scene: Scene) -> Leg? {
   )
   window = window_for(with_walls(whole, small)) else try window_for(whole)
 
-  // The smallest have the first claim. The cells around each come last, and keep it from being shut
-  // in.
+  part = cropped(whole, window)
+
+  // The smallest come first. The cells around each come last, and keep it from being shut in.
   nearby = ahead.filter(each => not each.is_beside(window)).sorted_by(each => each.cell_count())
-  wanted = nearby + nearby.map(each => each.widened(1))
+  wanted = (nearby + nearby.map(each => each.widened(1))).filter_map(each => part_in(window, each))
   Leg {
     corner: window.low,
-    scene: keep_clear(cropped(whole, window), wanted.filter_map(each => part_in(window, each))),
+    scene: keep_clear(part, nooks_in(part) + wanted),
     min_reach: short_leg_reach,
   }
+}
+
+// Returns the cells of the scene's target that are so shut in that the bolt might have no way on.
+// Its own branches make them, in a waypoint that it keeps coming back to.
+fn nooks_in(scene: Scene) -> List<Region> {
+  space = Space.new(scene.size, scene.obstacles)
+  var nooks = List<Region>()
+  scene.targets[0].each_cell(cell => {
+    if space.is_open(cell) and cell.faces().count(next => space.is_open(next)) <= 2 {
+      nooks.push(cell.around(0))
+    }
+  })
+
+  nooks
 }
 
 // Walls off each of the regions in turn, unless that would leave no way to the scene's target. It

@@ -125,6 +125,18 @@ test "it leaves room in a waypoint that it has to come back to" {
   expect growth.passes.size == 3
 }
 
+test "it doesn't pass a waypoint in a dead end, if it has a choice nearby" {
+  shaft = spot(10, 12, 1)
+  scene = Scene {
+    ..sky(),
+    obstacles: box(cell(8, 11, 0), cell(12, 12, 2)).without(shaft.low),
+    route: [box(shaft.low, cell(13, 12, 1))],
+    seed: u64(each(0..10)),
+  }
+
+  expect grow(scene).outcome == :struck(0)
+}
+
 // The plain way to tell whether a way leads from a joint into any of the goals.
 fn has_way(scene: Scene, growth: Growth, from: Size, goals: [Region], walls: [Region]) -> Bool {
   var found: List<Cell> = [growth.tree.joints[from].cell], next = 0
