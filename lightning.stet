@@ -7,7 +7,7 @@ import ./core/glow {
   Portion, birth_of, flashes_are_on_time, flashes_due, flashes_join, glow_due, glows_add_up,
   glows_due, glows_join, is_on_channel, portions_of, shares_out_all,
 }
-import ./core/growth { Growth, Outcome, grow, is_true_of }
+import ./core/growth { Growth, Outcome, grow, is_true_of, keeps_to, passes_lead_to_tip }
 import ./core/problem { Problem }
 import ./core/rig { Light, Rig }
 import ./core/scene { Scene }
@@ -62,6 +62,19 @@ export fn Bolt.new(scene: Scene, timing: Timing, max_lights: u32) -> Bolt fails 
   // would lose its flashes.
   claim if succeeds { is_true_of(result.outcome(), result.growth.tree, scene) }
 
+  // **Along the route.** The waypoints are passed in order, and a bolt that strikes flashes through
+  // all of them.
+  claim if succeeds {
+    keeps_to(scene.route, result.passes(), result.growth.tree.joints, result.outcome())
+  }
+
+  claim if succeeds and result.outcome() is :struck(_) {
+    result.passes().size == scene.route.size and every at, id in result.passes() {
+      is_on_channel(result.growth, id)
+        and is_inside(result.growth.tree.joints[id].point(), scene.route[at])
+    }
+  }
+
   // The timing, limit, grid, origin, obstacles and target that `frame` speaks of are the caller's.
   claim if succeeds { result.timing == timing and result.max_lights == max_lights }
   claim if succeeds { result.growth.tree.origin() == middle_of(scene.origin) }
@@ -87,6 +100,7 @@ export fn Bolt.new(scene: Scene, timing: Timing, max_lights: u32) -> Bolt fails 
   if max_lights == 0 { fail :no_lights_allowed }
 
   growth = grow(scene)
+  proof passes_lead_to_tip(scene.route, growth.passes, growth.tree, growth.outcome)
   timeline = Timeline { rate: timing.rate, cue: timing.cue }
   portions = portions_of(growth)
   rig = Rig.new(growth.tree, portions, max_lights)

@@ -1,16 +1,19 @@
 // Grows a bolt one step at a time, and updates the field after each.
 
-part route
+part route, route_proofs
 
 import random { Rng }
 import ./leader { Leader, choose_step }
-import ./leg { Leg }
+import ./leg { Leg, is_moved }
 import ./problem { Problem }
 import ./scene { Attractor, Scene }
 import ./sources { Sources }
-import ./space { Cell, Region, Space }
+import ./space { Cell, Region, Space, span }
 import ./strike { strike_of }
-import ./tree { Inside, Joint, Offset, Tree, middle_of, misses, units_per_cell }
+import ./tree {
+  Inside, Joint, Offset, Tree, leads_to, meets_at, middle_of, misses, no_point_enters, passes_by,
+  units_per_cell,
+}
 
 // Why a bolt stopped growing.
 pub type Outcome =
@@ -60,6 +63,10 @@ pub fn grow(scene: Scene) -> Growth fails Problem {
   claim succeeds == scene.makes_sense()
   claim if succeeds { is_true_of(result.outcome, result.tree, scene) }
   claim if succeeds {
+    keeps_to(scene.route, result.passes, result.tree.joints, result.outcome)
+  }
+
+  claim if succeeds {
     result.tree.space.obstacles == scene.obstacles
       and result.tree.space.size == scene.size
       and result.tree.origin() == middle_of(scene.origin)
@@ -89,7 +96,7 @@ fn grow_tree(edit tree: Tree, scene: Scene, edit rng: Rng, min_reach: Int = 1) -
   proved require tree.tip() == 0 and tree.joints[0].round == 0
   proved require is_in_no(scene.targets, tree.joints[0].cell)
 
-  claim is_true_of(result, tree, scene)
+  claim is_true_of(result, tree, scene) and result is not :blocked(_)
   claim identical(tree.space, old tree.space) and tree.joints[0] == (old tree.joints)[0]
   claim if result is :struck(target) {
     tree.tip() > 0

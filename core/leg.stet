@@ -6,8 +6,8 @@ import ./field { lead_of }
 import ./scene { Attractor, Scene }
 import ./space { Cell, GridSize, Region, Space, span }
 
-// The scene's cells are counted from `corner`, which is a cell of the caller's grid.
-pub data Leg { corner: Cell = Cell { x: 0, y: 0, z: 0 }, scene: Scene, min_reach: Int = 1 }
+// The window is a part of the caller's grid, and the scene's cells are counted from its low corner.
+pub data Leg { window: Region, scene: Scene, min_reach: Int = 1 }
 
 // A field that only reached a near waypoint would be so steep that every fork died at once.
 const short_leg_reach = 16
@@ -18,6 +18,13 @@ const small_waypoint = 27
 
 // Returns none if there's no way from the scene's origin to the waypoint.
 pub fn Leg.to(waypoint: Region, later: [Region], scene: Scene) -> Leg? {
+  claim if result is some(leg) {
+    leg.leads_to(waypoint)
+      and is_moved(scene.origin, leg.scene.origin, leg.window.low)
+      and leg.scene.max_segments == scene.max_segments
+      and every target in scene.targets { leg.walls_off(target) }
+  }
+
   whole = Scene { ..scene, obstacles: scene.obstacles + scene.targets, targets: [waypoint] }
   grid = scene.size.region()
   ahead = later.filter(each => not each.is_beside(grid)).map(each => each.overlap(grid))
@@ -35,11 +42,7 @@ pub fn Leg.to(waypoint: Region, later: [Region], scene: Scene) -> Leg? {
   // The smallest come first. The cells around each come last, and keep it from being shut in.
   nearby = ahead.filter(each => not each.is_beside(window)).sorted_by(each => each.cell_count())
   wanted = (nearby + nearby.map(each => each.widened(1))).filter_map(each => part_in(window, each))
-  Leg {
-    corner: window.low,
-    scene: keep_clear(part, nooks_in(part) + wanted),
-    min_reach: short_leg_reach,
-  }
+  Leg { window, scene: keep_clear(part, nooks_in(part) + wanted), min_reach: short_leg_reach }
 }
 
 // Returns the cells of the scene's target that are so shut in that the bolt might have no way on.
@@ -60,6 +63,10 @@ fn nooks_in(scene: Scene) -> List<Region> {
 // tries many at once, since there's usually room for all.
 fn keep_clear(take scene: Scene, regions: [Region]) -> Scene {
   decreases regions.size
+
+  claim result.size == scene.size and result.origin == scene.origin
+  claim result.targets == scene.targets and result.max_segments == scene.max_segments
+  claim every obstacle in scene.obstacles { result.obstacles.has(obstacle) }
 
   if regions.is_empty() { return scene }
 
@@ -124,6 +131,16 @@ fn distance_in(scene: Scene) -> Int? {
 
 // Returns the part of a scene that's in a window, counted from the window's low corner.
 fn cropped(scene: Scene, window: Region) -> Scene {
+  claim fits(result.size, window) and is_moved(scene.origin, result.origin, window.low)
+  claim result.max_segments == scene.max_segments
+  claim every region in scene.obstacles {
+    region.is_beside(window) or any part in result.obstacles { is_part(part, window, region) }
+  }
+
+  claim if scene.targets.size == 1 and not result.targets.is_empty() {
+    result.targets.size == 1 and is_part(result.targets[0], window, scene.targets[0])
+  }
+
   last = window.high.minus(window.low)
   Scene {
     size: GridSize { x: u16(last.x + 1), y: u16(last.y + 1), z: u16(last.z + 1) },
@@ -140,8 +157,39 @@ fn cropped(scene: Scene, window: Region) -> Scene {
 }
 
 fn part_in(window: Region, region: Region) -> Region? {
+  claim if result is some(part) { is_part(part, window, region) } else { region.is_beside(window) }
+
   if region.is_beside(window) { return none }
 
   Region { low, high } = region.overlap(window)
   Region { low: low.minus(window.low), high: high.minus(window.low) }
+}
+
+// Whether the leg's one target is all of a region that's in its window.
+pub spec fn Leg.leads_to(self, region: Region) -> Bool {
+  fits(@scene.size, @window)
+    and @scene.targets.size == 1
+    and is_part(@scene.targets[0], @window, region)
+}
+
+// Whether all of a region that's in the leg's window is an obstacle.
+pub spec fn Leg.walls_off(self, region: Region) -> Bool {
+  fits(@scene.size, @window)
+    and (region.is_beside(@window)
+      or any part in @scene.obstacles { is_part(part, @window, region) })
+}
+
+spec fn fits(size: GridSize, window: Region) -> Bool {
+  Region { low, high } = window
+  size.x == high.x - low.x + 1 and size.y == high.y - low.y + 1 and size.z == high.z - low.z + 1
+}
+
+spec fn is_part(part: Region, window: Region, region: Region) -> Bool {
+  Region { low, high } = region.overlap(window)
+  is_moved(low, part.low, window.low) and is_moved(high, part.high, window.low)
+}
+
+// Whether a cell is the one that's called `local` when they're counted from `corner`.
+pub spec fn is_moved(cell: Cell, local: Cell, corner: Cell) -> Bool {
+  cell.x == local.x + corner.x and cell.y == local.y + corner.y and cell.z == local.z + corner.z
 }

@@ -7,26 +7,68 @@ part of growth
 
 // `passes` gets the id of the joint that passed each waypoint.
 fn follow_route(edit tree: Tree, edit passes: List<Size>, scene: Scene, edit rng: Rng) -> Outcome {
+  proved require tree.tip() == 0 and passes.is_empty()
+  proved require is_in_no(scene.targets, tree.joints[0].cell)
+
+  claim is_true_of(result, tree, scene)
+  claim keeps_to(scene.route, passes, tree.joints, result)
+  claim identical(tree.space, old tree.space) and tree.joints[0] == (old tree.joints)[0]
+
   var attractors = scene.attractors
-  loop {
-    start = tree.tip()
-    while passes.size < scene.route.size and scene.route[passes.size].has(tree.joints[start].cell) {
-      passes.push(start)
-    }
+  pass_waypoints(edit passes, scene.route, tree)
+  while passes.size < scene.route.size {
+    invariant identical(tree.space, old tree.space) and tree.joints[0] == (old tree.joints)[0]
+    invariant is_true_of(:fizzled, tree, scene)
+    invariant are_passes(passes, scene.route, tree.joints)
+    invariant last_of(passes) == tree.tip()
+    invariant awaits(scene.route, passes, tree.joints)
 
+    (start, next) = (tree.tip(), passes.size)
     rest = rest_of(scene, tree, attractors)
-    if passes.size == scene.route.size { return grow_leg(edit tree, Leg { scene: rest }, edit rng) }
-
-    next = passes.size
     leg = Leg.to(scene.route[next], scene.route[next + 1..], rest) else return :blocked(next)
-    match grow_leg(edit tree, leg, edit rng) {
-      :struck(_) => {}
-      :out_of_segments => return :out_of_segments
-      :fizzled | :blocked(_) => panic("there's a way to the waypoint")
-    }
 
+    spec before = tree
+    shoot = grow_leg(leg, tree.joints[start].offset, edit rng)
+    graft(edit tree, shoot.tree, leg.window.low)
+    proof leg_misses_targets(scene, before, leg, shoot, tree)
+    proof leg_ends_in_waypoint(scene.route[next], before, leg, shoot, tree)
+    proof passes_stand(passes, scene.route, before, shoot.tree, leg.window.low, tree)
+    if shoot.outcome is :out_of_segments { return :out_of_segments }
+    if shoot.outcome is :fizzled { panic("there's a way to the waypoint") }
+
+    pass_waypoints(edit passes, scene.route, tree)
     grown = tree.joints[start..]
     attractors.retain(each => not grown.any(joint => each.region.has(joint.cell)))
+  }
+
+  spec before = tree
+  leg = Leg { window: scene.size.region(), scene: rest_of(scene, tree, attractors) }
+  shoot = grow_leg(leg, tree.joints[tree.tip()].offset, edit rng)
+  graft(edit tree, shoot.tree, leg.window.low)
+  proof last_leg_is_true(scene, before, leg, shoot, tree)
+  proof passes_stand(passes, scene.route, before, shoot.tree, leg.window.low, tree)
+  shoot.outcome
+}
+
+// Lets the tree's tip pass the next waypoint if it's inside it, and the one after that, and so on.
+fn pass_waypoints(edit passes: List<Size>, route: [Region], tree: Tree) {
+  proved require are_passes(passes, route, tree.joints)
+  proved require awaits(route, passes, tree.joints[..tree.tip()])
+  proved require last_of(passes) == tree.tip()
+    or (passes.size < route.size and route[passes.size].has(tree.joints[tree.tip()].cell))
+
+  claim are_passes(passes, route, tree.joints)
+  claim last_of(passes) == tree.tip()
+  claim awaits(route, passes, tree.joints)
+
+  end = tree.joints[tree.tip()].cell
+  while passes.size < route.size and route[passes.size].has(end) {
+    invariant are_passes(passes, route, tree.joints)
+    invariant awaits(route, passes, tree.joints[..tree.tip()])
+    invariant last_of(passes) == tree.tip()
+      or (passes.size < route.size and route[passes.size].has(end))
+
+    passes.push(tree.tip())
   }
 }
 
@@ -47,24 +89,36 @@ fn rest_of(scene: Scene, tree: Tree, attractors: [Attractor]) -> Scene {
   }
 }
 
-// Grows a leg from the tree's tip, and returns how it ended in its own scene.
-fn grow_leg(edit tree: Tree, leg: Leg, edit rng: Rng) -> Outcome {
-  (start, end) = (tree.tip(), tree.joints[tree.tip()])
-  Leg { corner, scene, min_reach } = leg
-  space = Space.new(scene.size, scene.obstacles)
-  var shoot = Tree.new(space, scene.origin, end.offset) else panic("a leg starts in an open cell")
-  outcome = grow_tree(edit shoot, scene, edit rng, min_reach)
+// Grows a leg in its own scene, from this place in its origin's cell.
+fn grow_leg(leg: Leg, offset: Offset, edit rng: Rng) -> Growth {
+  proved require is_in_no(leg.scene.targets, leg.scene.origin)
 
-  for joint in shoot.joints[1..] {
-    grafted = Joint {
-      cell: joint.cell.plus(corner),
-      offset: joint.offset,
-      parent: start + joint.parent,
-      round: end.round + joint.round,
+  claim is_grown_in(leg.scene, result) and result.tree.joints[0].offset == offset
+
+  space = Space.new(leg.scene.size, leg.scene.obstacles)
+  var tree = Tree.new(space, leg.scene.origin, offset) else panic("a leg starts in an open cell")
+  outcome = grow_tree(edit tree, leg.scene, edit rng, leg.min_reach)
+  Growth { tree, outcome }
+}
+
+// Continues a tree from its tip with a shoot, whose cells are counted from `corner`.
+fn graft(edit tree: Tree, shoot: Tree, corner: Cell) {
+  claim identical(tree.space, old tree.space)
+  claim is_grafted(tree.joints, old tree.joints, shoot.joints, corner)
+
+  (start, last_round) = (tree.tip(), tree.joints[tree.tip()].round)
+  for id in 1..shoot.joints.size {
+    invariant identical(tree.space, old tree.space)
+    invariant is_grafted(tree.joints, old tree.joints, shoot.joints[..id], corner)
+
+    Joint { cell, offset, parent, round } = shoot.joints[id]
+    joint = Joint {
+      cell: cell.plus(corner),
+      offset,
+      parent: start + parent,
+      round: last_round + round,
     }
 
-    if not tree.extend(grafted) { panic("a leg avoids the obstacles and the bolt") }
+    if not tree.extend(joint) { panic("a leg avoids the obstacles and the bolt") }
   }
-
-  outcome
 }

@@ -66,6 +66,7 @@ pub type Tree { pub readonly space: Space, pub readonly joints: List<Joint>, tak
   claim every joint in @joints { @taken.get(@space.size.index(joint.cell)) == true }
 
   // The tip is in the last round, so nothing grows after the cue.
+  claim every id in 1..@joints.size { @joints[id - 1].round <= @joints[id].round }
   claim every joint in @joints { joint.round <= @joints[@joints.size - 1].round }
 
   // **In the grid, and clear of obstacles.**
