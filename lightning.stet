@@ -7,7 +7,7 @@ import ./core/glow {
   Portion, birth_of, flashes_are_on_time, flashes_due, flashes_join, glow_due, glows_add_up,
   glows_due, glows_join, is_on_channel, portions_of, shares_out_all,
 }
-import ./core/growth { Growth, Outcome, grow, is_true_of, keeps_to, passes_lead_to_tip }
+import ./core/growth { Growth, Outcome, grow, has_no_way, is_true_of, keeps_to, passes_lead_to_tip }
 import ./core/problem { Problem }
 import ./core/rig { Light, Rig }
 import ./core/scene { Scene }
@@ -73,6 +73,11 @@ export fn Bolt.new(scene: Scene, timing: Timing, max_lights: u32) -> Bolt fails 
       is_on_channel(result.growth, id)
         and is_inside(result.growth.tree.joints[id].point(), scene.route[at])
     }
+  }
+
+  // **Blocked only when there's no way.** The last joint is then the last that passed a waypoint.
+  claim if succeeds and result.outcome() is :blocked(at) {
+    has_no_way(scene, result.growth.tree.joints, scene.route[at])
   }
 
   // The timing, limit, grid, origin, obstacles and target that `frame` speaks of are the caller's.

@@ -3,12 +3,13 @@
 part route, route_proofs
 
 import random { Rng }
+import ./distances { is_cut_off, is_way }
 import ./leader { Leader, choose_step }
 import ./leg { Leg, is_moved }
 import ./problem { Problem }
 import ./scene { Attractor, Scene }
 import ./sources { Sources }
-import ./space { Cell, Region, Space, span }
+import ./space { Cell, Region, Space, share_a_face, span }
 import ./strike { strike_of }
 import ./tree {
   Inside, Joint, Offset, Tree, leads_to, meets_at, middle_of, misses, no_point_enters, passes_by,
@@ -64,6 +65,10 @@ pub fn grow(scene: Scene) -> Growth fails Problem {
   claim if succeeds { is_true_of(result.outcome, result.tree, scene) }
   claim if succeeds {
     keeps_to(scene.route, result.passes, result.tree.joints, result.outcome)
+  }
+
+  claim if succeeds and result.outcome is :blocked(at) {
+    has_no_way(scene, result.tree.joints, scene.route[at])
   }
 
   claim if succeeds {

@@ -1,7 +1,7 @@
 // Plans the leg of a route that leads to one waypoint, as a scene whose only target is that
 // waypoint. It only has the part of the grid that the leg needs, so a short leg is quick to grow.
 
-import ./distances { Distances }
+import ./distances { distance_between, is_cut_off }
 import ./field { lead_of }
 import ./scene { Attractor, Scene }
 import ./space { Cell, GridSize, Region, Space, span }
@@ -18,6 +18,10 @@ const small_waypoint = 27
 
 // Returns none if there's no way from the scene's origin to the waypoint.
 pub fn Leg.to(waypoint: Region, later: [Region], scene: Scene) -> Leg? {
+  claim if result is none {
+    is_cut_off(scene.origin, waypoint, scene.size, scene.obstacles + scene.targets)
+  }
+
   claim if result is some(leg) {
     leg.leads_to(waypoint)
       and is_moved(scene.origin, leg.scene.origin, leg.window.low)
@@ -92,15 +96,23 @@ const min_margin = 2
 // Returns a part of the grid that has a way to the scene's target, or none if there's no way at
 // all.
 fn window_for(scene: Scene) -> Region? {
+  proved require scene.targets.size == 1
+
+  claim if result is none {
+    is_cut_off(scene.origin, scene.targets[0], scene.size, scene.obstacles)
+  }
+
   grid = scene.size.region()
   var window = line_to(scene.targets[0], scene), margin: i32 = min_margin
   loop {
     window = window.widened(margin).overlap(grid)
+    if window == grid {
+      return if distance_in(scene) is none { none } else { grid }
+    }
+
     if distance_in(cropped(scene, window)) is some(distance) {
       return with_room(window, distance, scene)
     }
-
-    if window == grid { return none }
 
     margin *= 2
   }
@@ -125,8 +137,7 @@ fn line_to(region: Region, scene: Scene) -> Region {
 
 // The length of the shortest way to the scene's target.
 fn distance_in(scene: Scene) -> Int? {
-  distances = Distances.new(Space.new(scene.size, scene.obstacles), scene.origin)
-  scene.targets.filter_map(target => distances.to(target)).min()
+  distance_between(scene.origin, try scene.targets.first(), Space.new(scene.size, scene.obstacles))
 }
 
 // Returns the part of a scene that's in a window, counted from the window's low corner.

@@ -12,6 +12,7 @@ fn follow_route(edit tree: Tree, edit passes: List<Size>, scene: Scene, edit rng
 
   claim is_true_of(result, tree, scene)
   claim keeps_to(scene.route, passes, tree.joints, result)
+  claim if result is :blocked(at) { has_no_way(scene, tree.joints, scene.route[at]) }
   claim identical(tree.space, old tree.space) and tree.joints[0] == (old tree.joints)[0]
 
   var attractors = scene.attractors
@@ -25,7 +26,10 @@ fn follow_route(edit tree: Tree, edit passes: List<Size>, scene: Scene, edit rng
 
     (start, next) = (tree.tip(), passes.size)
     rest = rest_of(scene, tree, attractors)
-    leg = Leg.to(scene.route[next], scene.route[next + 1..], rest) else return :blocked(next)
+    leg = Leg.to(scene.route[next], scene.route[next + 1..], rest) else {
+      proof blocked_for_good(scene, tree, rest, scene.route[next])
+      return :blocked(next)
+    }
 
     spec before = tree
     shoot = grow_leg(leg, tree.joints[start].offset, edit rng)
@@ -77,6 +81,8 @@ fn pass_waypoints(edit passes: List<Size>, route: [Region], tree: Tree) {
 // The bolt so far is an obstacle, so it insulates. Held at 0, it would leave a leg that doubles
 // back with almost no field to follow.
 fn rest_of(scene: Scene, tree: Tree, attractors: [Attractor]) -> Scene {
+  claim only_adds_the_bolt(result, scene, tree.joints)
+
   behind = tree.joints[..tree.tip()].map(joint => joint.cell.around(0))
   Scene {
     size: scene.size,

@@ -34,6 +34,50 @@ spec fn last_of(passes: [Size]) -> Int {
   if passes.size == 0 { 0 } else { passes[passes.size - 1] }
 }
 
+// Whether no chain of cells that share faces leads from the last joint into a waypoint, if it stays
+// in the grid and avoids the obstacles, the targets and the bolt.
+pub spec fn has_no_way(scene: Scene, joints: [Joint], waypoint: Region) -> Bool {
+  every way: List<Cell> {
+    if is_way_on(way, scene, joints) { not waypoint.has(way[way.size - 1]) }
+  }
+}
+
+spec fn is_way_on(way: [Cell], scene: Scene, joints: [Joint]) -> Bool {
+  way.size > 0 and joints.last()?.cell == way[0] and every at in 1..way.size {
+    share_a_face(way[at - 1], way[at])
+      and scene.size.region().has(way[at])
+      and is_in_no(scene.obstacles, way[at])
+      and is_in_no(scene.targets, way[at])
+      and every joint in joints { joint.cell != way[at] }
+  }
+}
+
+// Whether each obstacle of `rest` is one of the scene's, or a cell of the bolt.
+spec fn only_adds_the_bolt(rest: Scene, scene: Scene, joints: [Joint]) -> Bool {
+  every obstacle in rest.obstacles {
+    scene.obstacles.has(obstacle)
+      or any joint in joints { obstacle.low == joint.cell and obstacle.high == joint.cell }
+  }
+}
+
+proof fn blocked_for_good(scene: Scene, tree: Tree, rest: Scene, waypoint: Region) {
+  require only_adds_the_bolt(rest, scene, tree.joints)
+  require is_cut_off(
+    tree.joints[tree.tip()].cell,
+    waypoint,
+    scene.size,
+    rest.obstacles + scene.targets,
+  )
+
+  claim has_no_way(scene, tree.joints, waypoint)
+
+  prove every way: List<Cell> {
+    if is_way_on(way, scene, tree.joints) {
+      is_way(way, tree.joints[tree.tip()].cell, scene.size, rest.obstacles + scene.targets)
+    }
+  }
+}
+
 // Whether a bolt was grown in this scene, with no regard to a route.
 spec fn is_grown_in(scene: Scene, growth: Growth) -> Bool {
   is_true_of(growth.outcome, growth.tree, scene)

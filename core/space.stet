@@ -104,6 +104,11 @@ pub inline fn Cell.faces(self) -> [Cell; 6] {
   ]
 }
 
+pub spec fn share_a_face(a: Cell, b: Cell) -> Bool {
+  (x, y, z) = (a.x - b.x, a.y - b.y, a.z - b.z)
+  max(x, -x) + max(y, -y) + max(z, -z) == 1
+}
+
 // Returns the smallest region that has both cells.
 pub fn span(a: Cell, b: Cell) -> Region { Region { low: lowest(a, b), high: highest(a, b) } }
 
@@ -134,12 +139,27 @@ pub fn GridSize.index(self, cell: Cell) -> Int {
   Int(cell.x) + Int(@x) * (Int(cell.y) + Int(@y) * Int(cell.z))
 }
 
+// Like `index`, but exact for any cell, so that claims can use it.
+pub spec fn GridSize.position(self, cell: Cell) -> Int { cell.x + @x * (cell.y + @y * cell.z) }
+
+// Each cell of the grid has a place of its own in such a list.
+pub proof fn positions_differ(size: GridSize, cell: Cell) {
+  require size.region().has(cell)
+
+  claim every other: Cell {
+    if size.region().has(other) and size.position(other) == size.position(cell) { other == cell }
+  }
+}
+
 pub type Space {
   pub readonly size: GridSize,
   pub readonly obstacles: List<Region>,
   solid: List<Bool>,
 }
   claim every obstacle in @obstacles { is_marked(@solid, @size, obstacle) }
+  claim every cell: Cell {
+    if is_vacant(cell, @size, @obstacles) { @solid.get(@size.position(cell)) != true }
+  }
 
 // Whether all of a region's cells that are in the grid are marked.
 spec fn is_marked(marks: [Bool], size: GridSize, region: Region) -> Bool {
@@ -148,11 +168,21 @@ spec fn is_marked(marks: [Bool], size: GridSize, region: Region) -> Bool {
   }
 }
 
+pub spec fn is_vacant(cell: Cell, size: GridSize, obstacles: [Region]) -> Bool {
+  size.region().has(cell) and every obstacle in obstacles { not obstacle.has(cell) }
+}
+
 pub fn Space.new(size: GridSize, obstacles: [Region]) -> Space {
   claim result.size == size and result.obstacles == obstacles
 
   var solid = List.filled(size.cell_count(), false)
-  for obstacle in obstacles { mark(edit solid, size, obstacle) }
+  for obstacle in obstacles {
+    invariant every cell: Cell {
+      if is_vacant(cell, size, obstacles) { solid.get(size.position(cell)) != true }
+    }
+
+    mark(edit solid, size, obstacle)
+  }
 
   Space { size, obstacles, solid }
 }
@@ -163,22 +193,43 @@ fn mark(edit marks: [Bool], size: GridSize, region: Region) {
     if (old marks)[at] { marks[at] }
   }
 
+  claim is_same_outside(marks, old marks, size, region)
+
   Region { low, high } = region.overlap(size.region())
   for z in low.z..high.z + 1 {
     invariant is_marked_before(marks, size, region, Cell { ..low, z })
+    invariant is_same_outside(marks, old marks, size, region)
 
     for y in low.y..high.y + 1 {
-      for x in low.x..high.x + 1 { marks[size.index(Cell { x, y, z })] = true }
+      invariant is_same_outside(marks, old marks, size, region)
+
+      for x in low.x..high.x + 1 {
+        invariant is_same_outside(marks, old marks, size, region)
+
+        proof positions_differ(size, Cell { x, y, z })
+        marks[size.index(Cell { x, y, z })] = true
+      }
     }
   }
+}
+
+spec fn is_same_outside(marks: [Bool], before: [Bool], size: GridSize, region: Region) -> Bool {
+  every cell: Cell {
+    if size.region().has(cell) and not region.has(cell) {
+      marks.get(size.position(cell)) == before.get(size.position(cell))
+    }
+  }
+}
+
+// Whether a cell comes first in loops over z, then y, then x.
+pub spec fn Cell.is_before(self, next: Cell) -> Bool {
+  @z < next.z or (@z == next.z and (@y < next.y or (@y == next.y and @x < next.x)))
 }
 
 // Like `is_marked`, but only for the cells that `mark` visits before `next`.
 spec fn is_marked_before(marks: [Bool], size: GridSize, region: Region, next: Cell) -> Bool {
   every cell: Cell {
-    is_earlier = cell.z < next.z
-      or (cell.z == next.z and (cell.y < next.y or (cell.y == next.y and cell.x < next.x)))
-    if is_earlier and region.has(cell) and size.region().has(cell) {
+    if cell.is_before(next) and region.has(cell) and size.region().has(cell) {
       marks.get(size.index(cell)) == true
     }
   }
@@ -186,10 +237,7 @@ spec fn is_marked_before(marks: [Bool], size: GridSize, region: Region, next: Ce
 
 // Whether a cell is in the grid, and in no obstacle.
 pub fn Space.is_open(self, cell: Cell) -> Bool {
-  claim if result { @size.region().has(cell) }
-  claim if result {
-    every obstacle in @obstacles { not obstacle.has(cell) }
-  }
+  claim result == is_vacant(cell, @size, @obstacles)
 
   @size.region().has(cell) and not @solid[@size.index(cell)]
 }
