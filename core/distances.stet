@@ -34,7 +34,6 @@ pub fn Distances.new(space: Space, origin: Cell) -> Distances {
 
       spec faces = cell.faces()
       for side, next in cell.faces() {
-        invariant is_under_way(space, origin, steps, wave[at..], next_wave)
         invariant every done in 0..side {
           if is_vacant(faces[done], space.size, space.obstacles) {
             is_reached(faces[done], space.size, steps)
@@ -65,14 +64,10 @@ pub fn Distances.to(self, region: Region) -> Int? {
   Region { low, high } = region.overlap(@size.region())
   var nearest: Int? = none
   for z in low.z..high.z + 1 {
-    invariant nearest is not none or @has_none_before(Cell { ..low, z }, region)
-
     for y in low.y..high.y + 1 {
       invariant nearest is not none or @has_none_before(Cell { ..low, y, z }, region)
 
       for x in low.x..high.x + 1 {
-        invariant nearest is not none or @has_none_before(Cell { x, y, z }, region)
-
         steps = @steps[@size.index(Cell { x, y, z })]
         if steps != unreachable { nearest = min(steps, nearest else steps) }
       }
@@ -91,8 +86,6 @@ pub fn distance_between(origin: Cell, region: Region, space: Space) -> Int? {
     if is_way(way, origin, space.size, space.obstacles) {
       is_reached(way[way.size - 1], space.size, distances.steps)
     }
-  } by {
-    way_is_reached(way, origin, space, distances.steps, way.size - 1)
   }
 
   distances.to(region)

@@ -51,13 +51,3 @@ spec fn Distances.has_none_before(self, next: Cell, region: Region) -> Bool {
     not (cell.is_before(next) and region.has(cell) and is_reached(cell, @size, @steps))
   }
 }
-
-proof fn way_is_reached(way: [Cell], origin: Cell, space: Space, steps: [Int], at: Int) {
-  require is_way(way, origin, space.size, space.obstacles), 0 <= at < way.size
-  require is_under_way(space, origin, steps, [], [])
-  decreases at
-
-  claim is_reached(way[at], space.size, steps)
-
-  if at > 0 { way_is_reached(way, origin, space, steps, at - 1) }
-}

@@ -18,9 +18,7 @@ fn follow_route(edit tree: Tree, edit passes: List<Size>, scene: Scene, edit rng
   var attractors = scene.attractors
   pass_waypoints(edit passes, scene.route, tree)
   while passes.size < scene.route.size {
-    invariant identical(tree.space, old tree.space) and tree.joints[0] == (old tree.joints)[0]
     invariant is_true_of(:fizzled, tree, scene)
-    invariant are_passes(passes, scene.route, tree.joints)
     invariant last_of(passes) == tree.tip()
     invariant awaits(scene.route, passes, tree.joints)
 
@@ -67,10 +65,7 @@ fn pass_waypoints(edit passes: List<Size>, route: [Region], tree: Tree) {
 
   end = tree.joints[tree.tip()].cell
   while passes.size < route.size and route[passes.size].has(end) {
-    invariant are_passes(passes, route, tree.joints)
     invariant awaits(route, passes, tree.joints[..tree.tip()])
-    invariant last_of(passes) == tree.tip()
-      or (passes.size < route.size and route[passes.size].has(end))
 
     passes.push(tree.tip())
   }
@@ -114,9 +109,6 @@ fn graft(edit tree: Tree, shoot: Tree, corner: Cell) {
 
   (start, last_round) = (tree.tip(), tree.joints[tree.tip()].round)
   for id in 1..shoot.joints.size {
-    invariant identical(tree.space, old tree.space)
-    invariant is_grafted(tree.joints, old tree.joints, shoot.joints[..id], corner)
-
     Joint { cell, offset, parent, round } = shoot.joints[id]
     joint = Joint {
       cell: cell.plus(corner),

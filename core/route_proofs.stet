@@ -70,12 +70,6 @@ proof fn blocked_for_good(scene: Scene, tree: Tree, rest: Scene, waypoint: Regio
   )
 
   claim has_no_way(scene, tree.joints, waypoint)
-
-  prove every way: List<Cell> {
-    if is_way_on(way, scene, tree.joints) {
-      is_way(way, tree.joints[tree.tip()].cell, scene.size, rest.obstacles + scene.targets)
-    }
-  }
 }
 
 // Whether a bolt was grown in this scene, with no regard to a route.
@@ -130,8 +124,6 @@ proof fn leg_misses_targets(scene: Scene, before: Tree, leg: Leg, shoot: Growth,
     joint = shoot.tree.joints[id - start]
     parent = shoot.tree.joints[joint.parent]
     (from, to) = (after.joints[after.joints[id].parent], after.joints[id])
-    prove is_moved(from.cell, parent.cell, leg.window.low)
-    prove shoot.tree.space.is_clear(parent.cell, joint.cell)
     prove every target in scene.targets {
       not target.has(to.cell) and misses(from.point(), to.point(), target)
     } by {
@@ -148,8 +140,6 @@ proof fn step_misses(leg: Leg, region: Region, a: Cell, b: Cell, from: Joint, to
 
   claim not region.has(to.cell) and misses(from.point(), to.point(), region)
 
-  prove span(from.cell, to.cell).overlap(region).is_empty()
-  prove passes_by(from.point(), to.point(), region)
   prove every part: Int, whole: Int {
     not meets_at(from.point(), to.point(), region, part, whole)
   } by {

@@ -176,13 +176,7 @@ pub fn Space.new(size: GridSize, obstacles: [Region]) -> Space {
   claim result.size == size and result.obstacles == obstacles
 
   var solid = List.filled(size.cell_count(), false)
-  for obstacle in obstacles {
-    invariant every cell: Cell {
-      if is_vacant(cell, size, obstacles) { solid.get(size.position(cell)) != true }
-    }
-
-    mark(edit solid, size, obstacle)
-  }
+  for obstacle in obstacles { mark(edit solid, size, obstacle) }
 
   Space { size, obstacles, solid }
 }
@@ -198,17 +192,9 @@ fn mark(edit marks: [Bool], size: GridSize, region: Region) {
   Region { low, high } = region.overlap(size.region())
   for z in low.z..high.z + 1 {
     invariant is_marked_before(marks, size, region, Cell { ..low, z })
-    invariant is_same_outside(marks, old marks, size, region)
 
     for y in low.y..high.y + 1 {
-      invariant is_same_outside(marks, old marks, size, region)
-
-      for x in low.x..high.x + 1 {
-        invariant is_same_outside(marks, old marks, size, region)
-
-        proof positions_differ(size, Cell { x, y, z })
-        marks[size.index(Cell { x, y, z })] = true
-      }
+      for x in low.x..high.x + 1 { marks[size.index(Cell { x, y, z })] = true }
     }
   }
 }
