@@ -44,7 +44,8 @@ pub fn Leg.to(waypoint: Region, later: [Region], scene: Scene) -> Leg? {
   part = cropped(whole, window)
 
   // The smallest come first. The cells around each come last, and keep it from being shut in.
-  nearby = ahead.filter(each => not each.is_beside(window)).sorted_by(each => each.cell_count())
+  distinct = Set.of(ahead.filter(each => not each.is_beside(window))).keys()
+  nearby = distinct.sorted_by(each => each.cell_count())
   wanted = (nearby + nearby.map(each => each.widened(1))).filter_map(each => part_in(window, each))
   Leg { window, scene: keep_clear(part, nooks_in(part) + wanted), min_reach: short_leg_reach }
 }
