@@ -424,6 +424,90 @@ static void a_miss_ends_at_the_last_waypoint_passed() {
   });
 }
 
+// Whether a way leads into any of the goals from the end of the segment with this id, as things were then.
+static bool has_way(const Scene &scene, const std::vector<Segment> &segments, int64_t id, const std::vector<Region> &goals,
+                    const std::vector<Region> &walls) {
+  using Place = std::array<int64_t, 3>;
+  const auto is_in = [](const std::vector<Region> &regions, Place at) {
+    const Point inside{at[0] * units_per_cell + 1, at[1] * units_per_cell + 1, at[2] * units_per_cell + 1};
+    return std::any_of(regions.begin(), regions.end(), [&](Region each) { return touches(inside, inside, each); });
+  };
+
+  std::vector<Place> found{xyz(scene.origin)};
+  std::set<Place> seen{found[0]};
+  for (int64_t at = 0; at < id; at++) {
+    const Point end = segments[at].to;
+    seen.insert(found[0] = {end.x / units_per_cell, end.y / units_per_cell, end.z / units_per_cell});
+  }
+
+  for (size_t next = 0; next < found.size(); next++) {
+    if (is_in(goals, found[next])) return true;
+    for (int face = 0; face < 6; face++) {
+      Place to = found[next];
+      const int64_t moved = to[face / 2] += face % 2 ? 1 : -1;
+      if (0 <= moved && moved < xyz(scene.size)[face / 2] && seen.insert(to).second && !is_in(walls, to)) found.push_back(to);
+    }
+  }
+  return false;
+}
+
+static void random_routes_are_followed_while_there_is_a_way() {
+  std::map<int, int> outcomes;
+  for (unsigned seed = 0; seed < 1500; seed++) {
+    context = "random route " + std::to_string(seed);
+    std::mt19937 random(seed);
+    const auto below = [&](int limit) { return int32_t(random() % limit); };
+
+    Scene scene;
+    scene.size = {uint16_t(1 + below(24)), uint16_t(1 + below(24)), uint16_t(1 + below(8))};
+    const auto any_cell = [&] { return Cell{below(scene.size.x), below(scene.size.y), below(scene.size.z)}; };
+    const auto any_box = [&](int width) {
+      const Cell at = any_cell();
+      return Region{{at.x - below(width), at.y - below(width), at.z - below(width)},
+                    {at.x + below(width), at.y + below(width), at.z + below(width)}};
+    };
+    scene.origin = any_cell();
+    const Point origin{scene.origin.x * units_per_cell + 1, scene.origin.y * units_per_cell + 1,
+                       scene.origin.z * units_per_cell + 1};
+    for (auto [boxes, count] : {std::pair{&scene.obstacles, below(40)}, std::pair{&scene.targets, below(6)}}) {
+      while (count-- > 0) {
+        const Region box = any_box(1 + below(2));
+        if (!touches(origin, origin, box)) boxes->push_back(box);
+      }
+    }
+    for (int count = below(4); count > 0; count--) scene.attractors.push_back({any_box(2), std::pow(10.f, below(61) - 30.f)});
+    for (int count = 1 + below(8); count > 0; count--) scene.route.push_back(any_box(1 + below(4)));
+    scene.branching = below(11) / 10.f;
+    scene.seed = seed;
+    if (below(5) == 0) scene.max_segments = below(40);
+
+    Timing timing = two_flashes();
+    timing.leader_brightness = 1'000'000'000;
+    const Bolt bolt(scene, timing, 4);
+    check_bolt(scene, timing, 4, bolt);
+    check_staging(scene, timing, bolt);
+    check_targets(scene, timing, bolt);
+    check_route(scene, timing, bolt);
+    const int kind = bolt.outcome().kind;
+    outcomes[kind]++;
+
+    const std::vector<Segment> segments = bolt.frame(timing.cue).segments;
+    const std::vector<int64_t> passes = bolt.passes();
+    std::vector<Region> walls = scene.obstacles;
+    walls.insert(walls.end(), scene.targets.begin(), scene.targets.end());
+    for (size_t at = 0; at <= passes.size(); at++) {
+      const int64_t from = at > 0 ? passes[at - 1] : 0;
+      if (at < scene.route.size()) {
+        const bool is_blocked = at == passes.size() && kind == lightning_Outcome_blocked;
+        CHECK(has_way(scene, segments, from, {scene.route[at]}, walls) == !is_blocked);
+      } else if (kind != lightning_Outcome_out_of_segments) {
+        CHECK(has_way(scene, segments, from, scene.targets, scene.obstacles) == bolt.has_struck());
+      }
+    }
+  }
+  for (int kind = 0; kind < 4; kind++) CHECK(outcomes[kind] > 50);
+}
+
 static std::vector<int64_t> numbers_in(const Frame &frame) {
   std::vector<int64_t> all;
   for (const Segment &s : frame.segments) all.insert(all.end(), {s.id, s.to.x, s.to.y, s.to.z, s.brightness, s.flash});
@@ -475,6 +559,11 @@ static void approved_shots_are_unchanged() {
   thicket.seed = 0xfedcba9876543210;
   const Timing slow{{30'000, 1001}, -5, 400'000, 70'000, 80'000'000, 90'000, two_flashes().flashes};
   check_shot("thicket", thicket, slow, 7667848400177649633u, 6356274481443640631u);
+
+  Scene routed = zigzag();
+  routed.attractors = {{around(55, 60, 55), 1e6f}};
+  routed.route.insert(routed.route.end(), {around(26, 10, 35), around(50, 30, 32), around(40, 24, 32)});
+  check_shot("routed", routed, two_flashes(), 12463924530380320397u, 14297468568057278596u);
 
   thicket.max_segments = 100;
   check_shot("cut short", thicket, slow, 5366360374040975167u, 1179914110870785041u);
@@ -603,6 +692,7 @@ int main() {
   later_waypoints_are_kept_clear();
   a_route_goes_around_targets();
   a_miss_ends_at_the_last_waypoint_passed();
+  random_routes_are_followed_while_there_is_a_way();
   approved_shots_are_unchanged();
   threads_get_the_same_frames_in_any_order();
   errors_are_exceptions();
