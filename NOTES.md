@@ -44,6 +44,8 @@ None.
 - A way is a chain of cells that share faces, from where the last waypoint was passed, or else from the origin. It avoids the obstacles, the targets, and the cells that the bolt was in at that moment, which are the origin's and those where a segment ends.
 - If there's a way to the next waypoint, the bolt gets there. If there's none, it's blocked at once, even if it has just used up its segments. That's a miss, and not an error.
 - After the last waypoint, the bolt strikes whenever a way leads into a target.
-- Where it has room, the bolt keeps clear of later waypoints.
+- Where it has room, the bolt keeps clear of later waypoints and of the cells around them, smallest first. It takes any detour for one of up to 27 cells, but crosses a larger one sooner than go far out of its way.
+- It doesn't pass a waypoint in a dead end of one cell if there's a better cell nearby.
+- An attractor doesn't pull while it's in a later waypoint that the bolt is keeping clear of. Nor does it if the only way to it is a long detour on the way to the next waypoint.
 - Between waypoints it's still jagged, differs by seed and forks as the branching says. It doesn't wander far or tangle.
 - A curve of 100 waypoints takes at most ten times as long as the same scene without it, and about as much memory.

@@ -43,7 +43,7 @@ int main() {
 }
 ```
 - **Space.** You give boxes of cells. Positions come back in thousandths of a cell, for you to move into your world.
-- **Guiding.** A target ends the bolt. An attractor draws it until it's touched, and the bolt goes on from there. Attractors can't force a route. The pull depends on distance as well as strength, so a near one may be taken before one that's 100 times as strong, and a weak one may be passed by. One in a dead end may be touched only by a branch, which doesn't flash. One that's many times as far as the nearest target isn't felt, however strong it is. So look at the bolt that you get, and keep the scene and seed that you approve.
+- **Guiding.** A target ends the bolt. An attractor draws it until it's touched, and the bolt goes on from there. Attractors can't force an order, as a route does. The pull depends on distance as well as strength, so a near one may be taken before one that's 100 times as strong, and a weak one may be passed by. One in a dead end may be touched only by a branch, which doesn't flash. One that's many times as far as the nearest target isn't felt, however strong it is. So look at the bolt that you get, and keep the scene and seed that you approve.
 - **Targets** may be as thin as one cell. The first segment that meets one, even at an edge or a corner, is the bolt's last, and ends inside a target.
 - **Time.** A frame holds all the light from its start to the next frame's, so even the shortest flash is in one. Ask for frames in any order, from any thread. Changing the timing or the number of lights never changes the shape.
 - **Brightness** is an amount of light, in a unit of your choice. A flash's is its total over the whole channel and all frames. Use numbers in the millions, so that each segment's whole-number share is smooth.
@@ -51,12 +51,31 @@ int main() {
 
 Growing takes about 0.03 s on a grid of 64³ cells, 0.6 s on 128³ and 14 s on 256³, with about 14 bytes for each cell. For memory, count each side as two cells longer than it is, so a flat grid takes three times as much. Each attractor that's touched adds about half as much time again, so a curve of 100 takes 45 s on 128³. A way of more than 20,000 cells to the target can take minutes. A frame takes under a millisecond.
 
+## Give it a route
+A route is a list of waypoints, each a box of cells, which the bolt passes in order before any target draws it. Boxes of 3 × 3 × 3 along an artist's curve work well. Add this to the program above, before and after the bolt is made.
+```cpp
+scene.route = {{{11, 51, 31}, {13, 53, 33}}, {{49, 41, 31}, {51, 43, 33}}, {{13, 29, 31}, {15, 31, 33}}};
+```
+```cpp
+const lightning::Outcome outcome = bolt.outcome();
+if (outcome.kind == lightning_Outcome_blocked) std::cerr << "No way to waypoint " << outcome.blocked << '\n';
+
+// There's an id for each waypoint that was passed, whatever the outcome. 0 means the origin.
+for (int64_t id : bolt.passes()) std::cout << "A spark goes at the end of segment " << id << '\n';
+```
+- **Passing.** The first segment that ends in the next waypoint passes it, and all that grows afterwards descends from that end. So waypoints that are close together leave room for only short branches. Until the last is passed, the bolt goes around the targets. Attractors still pull.
+- **Being blocked.** The bolt can't go through a cell that it's already in. If there's no way to the next waypoint, it stops at once and misses. If it has passed them all and has no way to a target, it fizzles.
+- **It can wall itself in.** It keeps clear of later waypoints where it has room, but in a tunnel or a flat grid it may still cut itself off, and another seed may do better. A waypoint that the route comes back to needs a free cell for each visit.
+- **Time and memory.** A route takes about 16 bytes for each cell. Its time depends on how far apart the waypoints are. On 128³, a spiral of 100 takes less time than the same scene with no route, but 100 that are scattered all over the grid take 40 times as long.
+
 ## What's proved
 Input is refused just when it has one of the faults in core/problem.stet, though which one is named is only tested. For every bolt that's accepted, and every frame that's returned:
 - **A tree.** Each segment starts at the origin, or at the end of an earlier segment in that frame. No two end in the same place, none ends at the origin, and all are in the grid.
 - **Obstacles.** No point of a segment, and no light, is in an obstacle or on its surface.
 - **Targets.** No segment but the last meets a target, which means that no point of it is in one or on its surface.
 - **The outcome.** The bolt says that it struck just when a segment meets a target. That segment then ends inside a target, and the outcome names the first in the list that has its cell. The bolt never has more segments than you allowed.
+- **The route.** `passes` has just the waypoints that were passed, in order. Each id is that of the first segment to end in the waypoint once its turn had come, or 0 if the origin was in it, and every later segment descends from that end. A bolt that strikes or fizzles has passed them all. If it strikes, they're all on the path from the origin to the target.
+- **Blocked.** A bolt that says it's blocked names the next waypoint, and has grown nothing since it passed the one before. No chain of cells that share faces leads from there into that waypoint without entering an obstacle, a target or a cell of the bolt.
 - **Only the channel flashes.** A segment only flashes if it's on the path from the origin to a point inside the target that was struck. Any other segment is just as bright whatever flashes you ask for, and is dark in each frame that starts after the afterglow.
 - **No flash is lost or shown twice.** A flash lasts from its delay until it has travelled the channel and faded. If the bolt struck, a frame or a run of frames has at least the light of the flashes that are wholly within it, and at most that of those that touch it, at your rate and cue. The frames of `frame_range` add up to exactly your flashes.
 - **The leader's light.** The rest of those frames' light adds up to exactly `leader_brightness`, unless the bolt has no segments.
@@ -66,16 +85,18 @@ Input is refused just when it has one of the faults in core/problem.stet, though
 The proofs are about the Stet library, and about calls that return. They stop at the C header, and don't say that a call ends or never panics.
 
 ## What's only tested
-- That the bolt strikes whenever there's a way to a target, that it does so on cue, and that growing ends without a panic.
+- That the bolt strikes whenever there's a way to a target after its last waypoint, that it does so on cue, and that growing ends without a panic.
+- That it reaches the next waypoint whenever there's a way, and is blocked at once whenever there's none.
+- How it looks between waypoints, that it keeps clear of later ones, and how long a route takes.
 - That the last segment goes to the cell that it struck, and that the bolt is otherwise as it would have been. Finding that cell is proved, in core/strike.stet: it's the one that the segment ends in, if that's a target's, or else the first that it meets.
 - How a flash is spread along the channel, and how it runs and fades over the frames that it touches. The same goes for the leader's taper and fading.
 - That frames outside `frame_range` are empty, and that a dark segment is only listed if it leads to a lit one.
 - The field, against a plain solver, and how the bolt follows it and the attractors.
 - How the segments are grouped for the lights. So it's only tested that the lights are on the part that has grown, stay put, and light a distant point much as the segments do.
 - How much memory growing takes.
-- That known scenes and seeds still give the shapes and the light that they always have. tests/approved.tests has 31 small bolts, and the C++ tests have four larger ones.
+- That known scenes and seeds still give the shapes and the light that they always have. tests/approved.tests has 31 small bolts, and the C++ tests have five larger ones.
 - That the same input gives the same frames, in any order and on several threads.
-- The C++ wrapper. Its tests check the tree, the obstacles, the targets, the flashes' path and the totals again on 3,000 random scenes and a large one.
+- The C++ wrapper. Its tests check the tree, the obstacles, the targets, the flashes' path and the totals again on 4,500 random scenes and some large ones, and the waypoints on those that have a route.
 
 Indexes and arithmetic that aren't proved safe are checked as the library runs. In C++, a failed check while growing a bolt or making a frame throws `lightning::Stopped`, and a lack of memory throws `std::bad_alloc`.
 
@@ -86,8 +107,10 @@ Indexes and arithmetic that aren't proved safe are checked as the library runs. 
 | laws.stet | The claims that take several calls, such as the totals over all frames |
 | tests/approved.tests | Shapes and light that mustn't change |
 | tests/targets.tests | Bolts that meet a thin roof or a wire |
+| tests/routes.tests | Bolts that follow a route |
 | core/space, distances, field, sources | The grid, and the electric field in it |
 | core/tree, leader, growth, strike | The bolt's shape, how it grows, and where it strikes |
+| core/route, leg | Following a route, and planning the leg to each waypoint |
 | core/timing, shares, glow, light_due | Which segment gives how much light, and when |
 | core/segments, rig | A frame's segments and lights |
 | core/scene, problem | The input, and why it may be refused |

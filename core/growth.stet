@@ -3,7 +3,7 @@
 part route, route_proofs
 
 import random { Rng }
-import ./distances { is_cut_off, is_way }
+import ./distances { is_cut_off }
 import ./leader { Leader, choose_step }
 import ./leg { Leg, is_moved }
 import ./problem { Problem }

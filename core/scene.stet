@@ -4,7 +4,7 @@ import ./problem { Problem }
 import ./space { Cell, GridSize, Region }
 
 // Something that draws the bolt until the bolt touches it, and then lets it go on. It doesn't force
-// a route: the bolt may take several in any order, or pass one by.
+// an order: the bolt may take several in any order, or pass one by.
 pub data Attractor {
   region: Region,
   // Its potential, where a target's is 1. It has to be above 0. Think in powers of ten, since the
