@@ -1,7 +1,7 @@
 # Notes
 
 ## Open questions
-None.
+1. **What should a frame have when none of its lights reaches the floor?** Switching them all off would leave no light to take over, and would break rule 5. So for now the brightest stays on, with its own id and position, and takes over from all the others. Of several that are equally bright, it's the one with the lowest id. That light may still be dimmer than the floor. A frame with no light at all would save one more shadow pass, but needs an exception to rule 5.
 
 ## Rules that must always hold
 1. The bolt is always a tree joined to its origin, in every frame.
@@ -16,6 +16,8 @@ None.
 10. When a bolt strikes, the path that flashes runs through every waypoint, in order, at the segments that it reports.
 11. A bolt says that it's blocked only when there's no way to the waypoint that it names.
 12. A scene with no route, or an empty one, gives the same frames as it did before there were routes, and is no slower.
+13. A light that reaches the floor stays on, with the id and the position that it would have had with no floor.
+14. The floor changes nothing but the lights. With none, every frame is as it was before there were floors, and is no slower.
 
 ## Other rules
 - An obstacle wins where it overlaps a target or an attractor, and a target wins over an attractor. So a solid thing that should be struck needs a target that sticks out of it.
@@ -33,6 +35,12 @@ None.
 - A frame lists a dark segment only if that joins a glowing one to the origin. It leaves out a light that's off.
 - While the bolt grows, a light may jump from one branch to another, to stay on the segments that it stands for.
 - Allowing no lights is refused, since they couldn't add up to the bolt's brightness.
+
+### The floor
+- It's a whole number from 0 to 4,294,967,295, in the unit of brightness, and is 0 if none is given.
+- Each frame is judged by itself, from the lights that it would have with no floor. One that's dimmer than the floor is switched off, and one that's exactly at it stays on.
+- Each light is judged by its own brightness, before it takes over from any other.
+- The nearest light that stays on takes over a dim light's segments and brightness. That's in a straight line between their positions in that frame, and a tie goes to the lowest id.
 
 ### Routes
 - A waypoint may hang over the grid's edge, and an inverted one is refused. A cell of an obstacle or a target isn't a waypoint's.
