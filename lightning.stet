@@ -3,6 +3,7 @@
 
 part laws
 
+import ./core/floor { switch_off_dim }
 import ./core/glow {
   Portion, birth_of, flashes_are_on_time, flashes_due, flashes_join, glow_due, glows_add_up,
   glows_due, glows_join, is_on_channel, portions_of, shares_out_all,
@@ -39,6 +40,7 @@ pub type Bolt {
   timeline: Timeline,
   rig: Rig,
   max_lights: u32,
+  floor: u32,
 }
   claim @timeline.rate == @timing.rate and @timeline.cue == @timing.cue
   claim @rig.homes.size <= @max_lights
@@ -109,8 +111,13 @@ export fn Bolt.new(scene: Scene, timing: Timing, max_lights: u32) -> Bolt fails 
   timeline = Timeline { rate: timing.rate, cue: timing.cue }
   portions = portions_of(growth)
   rig = Rig.new(growth.tree, portions, max_lights)
-  Bolt { growth, portions, timing, timeline, rig, max_lights }
+  Bolt { growth, portions, timing, timeline, rig, max_lights, floor: 0 }
 }
+
+// Returns the same bolt with a floor, in place of the 0 that a new one has. In each frame, a light
+// that's dimmer than the floor is switched off, and the nearest that stays on takes over its
+// segments. If none reaches the floor, the brightest stays on.
+export fn Bolt.with_floor(take self, floor: u32) -> Bolt { Bolt { ..self, floor } }
 
 // Only a bolt that struck a target has return flashes.
 export fn Bolt.outcome(self) -> Outcome { @growth.outcome }
@@ -242,5 +249,6 @@ export fn Bolt.frame(self, number: Int) -> Frame {
 
   segments = segments_of(@growth.tree, glows, flashes)
   lights = @rig.lights(@growth.tree, segments, births.count(birth => birth < window.to))
-  Frame { brightness: segments.sum(segment => segment.brightness), segments, lights }
+  brightness = segments.sum(segment => segment.brightness)
+  Frame { segments, lights: switch_off_dim(lights, @floor), brightness }
 }
