@@ -126,21 +126,30 @@ inline lightning_Timing lend(const Timing &timing) {
 // A grown bolt. It can be moved but not copied, and several threads may use it at once.
 class Bolt {
  public:
+  struct LightLimits {
+    uint32_t max_lights;
+    uint32_t floor = 0;  // A light that's dimmer is switched off, unless it's the frame's brightest.
+  };
+
   // Throws Refused for bad input, and std::bad_alloc if memory runs out. `max_bytes` limits the
   // memory that growing may take, unless it's 0.
-  Bolt(const Scene &scene, const Timing &timing, uint32_t max_lights, size_t max_bytes = 0) {
+  Bolt(const Scene &scene, const Timing &timing, uint32_t max_lights, size_t max_bytes = 0)
+      : Bolt(scene, timing, LightLimits{max_lights}, max_bytes) {}
+
+  // The same with a floor, as in `Bolt(scene, timing, {8, 10'000})`.
+  Bolt(const Scene &scene, const Timing &timing, LightLimits limits, size_t max_bytes = 0) {
     const lightning_Scene lent_scene = detail::lend(scene);
     const lightning_Timing lent_timing = detail::lend(timing);
     lightning_BoltOrProblem result{};
     memory_->heap.limit = max_bytes;
-    memory_->run([&] { result = lightning_Bolt_new(&lent_scene, &lent_timing, max_lights); });
+    memory_->run([&] { result = lightning_Bolt_new(&lent_scene, &lent_timing, limits.max_lights); });
 
     if (result.kind == lightning_BoltOrProblem_failed) {
       lightning_Text message{};
       memory_->run([&] { message = lightning_describe(&result.failed); });
       throw Refused(std::string(message.data, message.size), result.failed);
     }
-    bolt_ = result.ok;
+    memory_->run([&] { lightning_Bolt_with_floor({&result.ok}, limits.floor, &bolt_); });
   }
 
   Outcome outcome() const { return lightning_Bolt_outcome(&bolt_); }

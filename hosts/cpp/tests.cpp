@@ -515,6 +515,94 @@ static std::vector<int64_t> numbers_in(const Frame &frame) {
   return all;
 }
 
+// A frame as it should be with a floor, worked out slowly from the same frame with none.
+static Frame with_floor(const Frame &plain, uint32_t floor) {
+  std::map<int64_t, Light> on;
+  for (const Light &light : plain.lights) {
+    if (light.brightness >= floor) on[light.id] = light;
+  }
+  if (on.empty() && !plain.lights.empty()) {
+    Light brightest = plain.lights[0];
+    for (const Light &light : plain.lights) {
+      if (light.brightness > brightest.brightness) brightest = light;
+    }
+    on[brightest.id] = brightest;
+  }
+
+  for (const Light &dim : plain.lights) {
+    if (on.count(dim.id)) continue;
+    std::set<std::pair<int64_t, int64_t>> by_distance;
+    for (const auto &[id, light] : on) {
+      const int64_t x = light.position.x - dim.position.x, y = light.position.y - dim.position.y,
+                    z = light.position.z - dim.position.z;
+      by_distance.insert({x * x + y * y + z * z, id});
+    }
+    on[by_distance.begin()->second].brightness += dim.brightness;
+  }
+
+  Frame floored{plain.segments, {}, plain.brightness};
+  for (const auto &[id, light] : on) floored.lights.push_back(light);
+  return floored;
+}
+
+static void check_floor(const Scene &scene, const Timing &timing, Bolt::LightLimits limits, const Bolt &plain) {
+  const Bolt bolt(scene, timing, limits);
+  check_bolt(scene, timing, limits.max_lights, bolt);
+  CHECK(bolt.outcome().kind == plain.outcome().kind && bolt.passes() == plain.passes());
+
+  const FrameRange range = bolt.frame_range();
+  CHECK(range.first == plain.frame_range().first && range.last == plain.frame_range().last);
+  for (int64_t number = range.first; number <= range.last; number++) {
+    CHECK(numbers_in(bolt.frame(number)) == numbers_in(with_floor(plain.frame(number), limits.floor)));
+  }
+}
+
+// A faint leader makes many lights equally bright. Some of the floors are a light's own brightness.
+static void random_floors_match_a_plain_version() {
+  int struck = 0, missed = 0;
+  for (unsigned seed = 0; seed < 500; seed++) {
+    context = "random floor " + std::to_string(seed);
+    std::mt19937 random(seed);
+    const auto below = [&](int limit) { return int32_t(random() % limit); };
+
+    const uint16_t side = 6 + below(14);
+    Scene scene = open_sky(side);
+    scene.obstacles = {around(below(side), 2, below(side))};
+    for (int count = below(3); count > 0; count--) scene.route.push_back(around(below(side), below(side), below(side)));
+    scene.branching = below(11) / 10.f;
+    scene.seed = seed;
+    if (below(3) == 0) scene.max_segments = 1 + below(20);
+
+    Timing timing = two_flashes();
+    if (below(3) == 0) timing.leader_brightness = 100;
+    const uint32_t max_lights = 1 + below(30);
+    const Bolt plain(scene, timing, max_lights);
+    (plain.has_struck() ? struck : missed)++;
+
+    std::vector<uint32_t> floors{0, uint32_t(1) << below(22), UINT32_MAX};
+    const std::vector<Light> lights = plain.frame(timing.cue - below(3)).lights;
+    if (!lights.empty()) {
+      const uint32_t brightness = lights[below(lights.size())].brightness;
+      floors.insert(floors.end(), {brightness, brightness + 1});
+    }
+    for (uint32_t floor : floors) check_floor(scene, timing, {max_lights, floor}, plain);
+  }
+  CHECK(struck > 100 && missed > 50);
+}
+
+static void a_floor_works_with_a_light_for_each_segment() {
+  context = "many lights";
+  Scene scene = open_sky(96);
+  scene.branching = 1;
+  const Bolt plain(scene, two_flashes(), UINT32_MAX);
+
+  std::vector<int64_t> levels;
+  for (const Light &light : plain.frame(two_flashes().cue).lights) levels.push_back(light.brightness);
+  CHECK(levels.size() > 500);
+  std::sort(levels.begin(), levels.end());
+  check_floor(scene, two_flashes(), {UINT32_MAX, uint32_t(levels[levels.size() / 2])}, plain);
+}
+
 // FNV-1a, a number at a time.
 static void mix(uint64_t &hash, const std::vector<int64_t> &numbers) {
   for (int64_t number : numbers) hash = (hash ^ uint64_t(number)) * 0x100000001b3;
@@ -693,6 +781,8 @@ int main() {
   a_route_goes_around_targets();
   a_miss_ends_at_the_last_waypoint_passed();
   random_routes_are_followed_while_there_is_a_way();
+  random_floors_match_a_plain_version();
+  a_floor_works_with_a_light_for_each_segment();
   approved_shots_are_unchanged();
   threads_get_the_same_frames_in_any_order();
   errors_are_exceptions();
