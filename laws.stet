@@ -99,3 +99,31 @@ pub fn with_other_flashes(
   other = Bolt.new(scene, Timing { ..timing, flashes, travel_time }, max_lights)
   (one.frame(number), other.frame(number))
 }
+
+// Returns the same frame of a bolt with a floor, and with none.
+pub fn with_and_without_floor(
+  scene: Scene,
+  timing: Timing,
+  max_lights: u32,
+  floor: u32,
+  number: Int,
+) -> (Frame, Frame) fails Problem {
+  // **The floor changes nothing but the lights.**
+  claim if succeeds {
+    result.0.segments == result.1.segments and result.0.brightness == result.1.brightness
+  }
+
+  claim if succeeds { keeps_to_floor(result.0.lights, result.1.lights, floor) }
+
+  // **A light that reaches the floor stays on,** and never moves or dims because of it.
+  claim if succeeds {
+    every light in result.1.lights {
+      if light.brightness >= floor { is_still_on(light, result.0.lights) }
+    }
+  }
+
+  bolt = Bolt.new(scene, timing, max_lights)
+  (floored, plain) = (bolt.with_floor(floor).frame(number), bolt.frame(number))
+  proof bright_lights_stay(floored.lights, plain.lights, floor)
+  (floored, plain)
+}

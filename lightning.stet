@@ -3,7 +3,7 @@
 
 part laws
 
-import ./core/floor { switch_off_dim }
+import ./core/floor { bright_lights_stay, is_still_on, keeps_to_floor, switch_off_dim }
 import ./core/glow {
   Portion, birth_of, flashes_are_on_time, flashes_due, flashes_join, glow_due, glows_add_up,
   glows_due, glows_join, is_on_channel, portions_of, shares_out_all,
@@ -84,6 +84,7 @@ export fn Bolt.new(scene: Scene, timing: Timing, max_lights: u32) -> Bolt fails 
 
   // The timing, limit, grid, origin, obstacles and target that `frame` speaks of are the caller's.
   claim if succeeds { result.timing == timing and result.max_lights == max_lights }
+  claim if succeeds { result.floor == 0 }
   claim if succeeds { result.growth.tree.origin() == middle_of(scene.origin) }
   claim if succeeds { result.growth.tree.space.obstacles == scene.obstacles }
   claim if succeeds { result.growth.tree.space.size == scene.size }
@@ -117,7 +118,11 @@ export fn Bolt.new(scene: Scene, timing: Timing, max_lights: u32) -> Bolt fails 
 // Returns the same bolt with a floor, in place of the 0 that a new one has. In each frame, a light
 // that's dimmer than the floor is switched off, and the nearest that stays on takes over its
 // segments. If none reaches the floor, the brightest stays on.
-export fn Bolt.with_floor(take self, floor: u32) -> Bolt { Bolt { ..self, floor } }
+export fn Bolt.with_floor(take self, floor: u32) -> Bolt {
+  claim identical(result, Bolt { ..old self, floor })
+
+  Bolt { ..self, floor }
+}
 
 // Only a bolt that struck a target has return flashes.
 export fn Bolt.outcome(self) -> Outcome { @growth.outcome }
@@ -155,6 +160,7 @@ export fn Bolt.frame(self, number: Int) -> Frame {
   spec tree = @growth.tree
   spec from = start_of_frame(@timing.rate, @timing.cue, number)
   spec to = start_of_frame(@timing.rate, @timing.cue, number + 1)
+  spec unfloored = @rig.lights(tree, result.segments, @grown_by(number))
 
   // **A tree joined to its origin.**
   claim is_joined(result.segments, tree.origin())
@@ -214,13 +220,23 @@ export fn Bolt.frame(self, number: Int) -> Frame {
 
   claim if @outcome() is not :struck(_) { flash_in(result) == 0 }
 
+  // The floor has no say in the segments.
+  claim result.segments == segments_of(tree, @glows_in(number), @flashes_in(number))
+
   // **Matching lights.** They're few enough, and give exactly the bolt's light.
   claim result.lights.size <= @max_lights
   claim result.lights.sum(light => light.brightness) == result.brightness
   claim result.segments.sum(segment => segment.brightness) == result.brightness
 
   // A light never shines from some other part of the bolt than the one that it stands for.
-  claim every light in result.lights { @rig.stands_in(light, tree, result.segments) }
+  claim every light in unfloored { @rig.stands_in(light, tree, result.segments) }
+  claim if @floor <= 1 { result.lights == unfloored }
+
+  // **The floor.** The nearest light that stays on takes over from each dim one.
+  claim keeps_to_floor(result.lights, unfloored, @floor)
+
+  // No shadow pass goes to a dim light, unless it's the only one that the frame has left.
+  claim result.lights.size <= 1 or every light in result.lights { light.brightness >= @floor }
 
   // Each has its own id, which a host may use as an index.
   claim every at, light in result.lights {
@@ -245,10 +261,32 @@ export fn Bolt.frame(self, number: Int) -> Frame {
   prove glows.sum() == glows_due(tree, @portions, @timing, window)
   prove glows[0] == 0 and flashes[0] == 0
   prove flashes.sum() == flashes_due(@portions, @timing, window)
+  prove glows == @glows_in(number) and flashes == @flashes_in(number)
   proof if @outcome() is :struck(_) { flashes_are_on_time(@portions, @timing, window) }
 
   segments = segments_of(@growth.tree, glows, flashes)
-  lights = @rig.lights(@growth.tree, segments, births.count(birth => birth < window.to))
+  grown = births.count(birth => birth < window.to)
+  prove births == range_list(0, @portions.size).map(id => birth_of(tree, id, @timing))
+  prove grown == @grown_by(number)
+
+  lights = @rig.lights(@growth.tree, segments, grown)
   brightness = segments.sum(segment => segment.brightness)
   Frame { segments, lights: switch_off_dim(lights, @floor), brightness }
+}
+
+// How many joints have grown by the end of a frame.
+spec fn Bolt.grown_by(self, number: FrameNumber) -> Int {
+  births = range_list(0, @portions.size).map(id => birth_of(@growth.tree, id, @timing))
+  births.count(birth => birth < @timeline.window(number).to)
+}
+
+// The light that each segment has in a frame from the leader, by id.
+spec fn Bolt.glows_in(self, number: FrameNumber) -> [Int] {
+  window = @timeline.window(number)
+  range_list(0, @portions.size).map(id => glow_due(@growth.tree, @portions, id, @timing, window))
+}
+
+// The same, from the flashes.
+spec fn Bolt.flashes_in(self, number: FrameNumber) -> [Int] {
+  @portions.map(portion => portion.flashes_due(@timing, @timeline.window(number)))
 }

@@ -5,7 +5,7 @@ import ../core/scene { Scene }
 import ../core/space { GridSize }
 import ../core/timing { Flash, FrameRate, Timing }
 import ../core/tree { Point }
-import ../lightning { Bolt, Frame }
+import ../lightning { Bolt, Frame, with_and_without_floor }
 
 fn sky() -> Scene {
   Scene {
@@ -69,8 +69,7 @@ test "a light that's off in one frame may be on in the next" {
 }
 
 test "each dim light goes to its own nearest, and the segments stay as they were" {
-  bolt = Bolt.new(sky(), film(), 8)
-  (plain, floored) = (bolt.frame(1009), bolt.with_floor(20_000).frame(1009))
+  (floored, plain) = with_and_without_floor(sky(), film(), 8, 20_000, 1009)
   expect listed(plain)
     == "0: 11026, 1: 26993, 2: 48158, 3: 15985, 4: 40743, 5: 44601, 6: 12239, 7: 17324"
 
