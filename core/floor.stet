@@ -61,14 +61,6 @@ pub proof fn bright_lights_stay(floored: [Light], lights: [Light], floor: Int) {
   claim every light in lights {
     if light.brightness >= floor { is_still_on(light, floored) }
   }
-
-  kept = lights.filter(light => stays_on(light, lights, floor))
-  filter_is(lights, light => stays_on(light, lights, floor))
-  prove every light in kept {
-    lights.sum(other => taken_over(light, other, lights, floor)) >= 0
-  }
-
-  prove every light in kept { is_still_on(light, floored) }
 }
 
 pub spec fn is_still_on(light: Light, floored: [Light]) -> Bool {
