@@ -45,7 +45,7 @@ int main() {
 - **Space.** You give boxes of cells. Positions come back in thousandths of a cell, for you to move into your world.
 - **Guiding.** A target ends the bolt. An attractor draws it until it's touched, and the bolt goes on from there. Attractors can't force an order, as a route does. The pull depends on distance as well as strength, so a near one may be taken before one that's 100 times as strong, and a weak one may be passed by. One in a dead end may be touched only by a branch, which doesn't flash. One that's many times as far as the nearest target isn't felt, however strong it is. So look at the bolt that you get, and keep the scene and seed that you approve.
 - **Targets** may be as thin as one cell. The first segment that meets one, even at an edge or a corner, is the bolt's last, and ends inside a target.
-- **Time.** A frame holds all the light from its start to the next frame's, so even the shortest flash is in one. Ask for frames in any order, from any thread. Changing the timing or the number of lights never changes the shape.
+- **Time.** A frame holds all the light from its start to the next frame's, so even the shortest flash is in one. Ask for frames in any order, from any thread. Changing the timing, the number of lights or the floor never changes the shape.
 - **Brightness** is an amount of light, in a unit of your choice. A flash's is its total over the whole channel and all frames. Use numbers in the millions, so that each segment's whole-number share is smooth.
 - **Lights** keep their ids from frame to frame, and don't move once the bolt has grown.
 
@@ -68,6 +68,16 @@ for (int64_t id : bolt.passes()) std::cout << "A spark goes at the end of segmen
 - **It can wall itself in.** It keeps clear of later waypoints where it has room, but in a tunnel or a flat grid it may still cut itself off, and another seed may do better. A waypoint that the route comes back to needs a free cell for each visit.
 - **Time and memory.** A route takes about 16 bytes for each cell. Its time depends on how far apart the waypoints are. On 128³, a spiral of 100 takes less time than the same scene with no route, but 100 that are scattered all over the grid take 40 times as long.
 
+## Give it a floor
+Every light costs a shadow pass, however dim it is. To switch off the dim ones, put a floor in braces with the number of lights. It's in the unit of brightness, and is 0 if you give none.
+```cpp
+const lightning::Bolt bolt(scene, timing, {8, 10'000});  // At most 8 lights, and a floor of 10,000.
+```
+The braces matter, since a fourth argument is a limit on memory. From C, pass a new bolt to `lightning_Bolt_with_floor`.
+- **Switching off.** In each frame, a light that's dimmer than the floor isn't listed. The nearest light that stays on takes over its segments and its brightness, or the one with the lowest id if several are equally near. A light that's off in one frame may be on in the next.
+- **If no light reaches the floor,** the brightest stays on and takes over from all the others, so that the lights still add up to the bolt's brightness. Of several that are equally bright, it's the one with the lowest id. Only then can a frame list a light that's dimmer than the floor.
+- **Time.** Each dim light is compared with each one that stays on. That only shows with thousands of lights: a frame that has 20,000, half of them dim, takes 0.2 s.
+
 ## What's proved
 Input is refused just when it has one of the faults in core/problem.stet, though which one is named is only tested. For every bolt that's accepted, and every frame that's returned:
 - **A tree.** Each segment starts at the origin, or at the end of an earlier segment in that frame. No two end in the same place, none ends at the origin, and all are in the grid.
@@ -79,8 +89,9 @@ Input is refused just when it has one of the faults in core/problem.stet, though
 - **Only the channel flashes.** A segment only flashes if it's on the path from the origin to a point inside the target that was struck. Any other segment is just as bright whatever flashes you ask for, and is dark in each frame that starts after the afterglow.
 - **No flash is lost or shown twice.** A flash lasts from its delay until it has travelled the channel and faded. If the bolt struck, a frame or a run of frames has at least the light of the flashes that are wholly within it, and at most that of those that touch it, at your rate and cue. The frames of `frame_range` add up to exactly your flashes.
 - **The leader's light.** The rest of those frames' light adds up to exactly `leader_brightness`, unless the bolt has no segments.
-- **Lights.** There are never more than you allowed, and their ids are distinct and below that number. Each has a brightness above 0, and they add up to exactly the segments' total. Each stands for a group of segments, is at the end of one of them, and is as bright as they are together.
-- **The shape** doesn't depend on the timing or the number of lights.
+- **Lights.** There are never more than you allowed, and their ids are distinct and below that number. Each has a brightness above 0, and they add up to exactly the segments' total. With no floor, each stands for a group of segments, is at the end of one of them, and is as bright as they are together.
+- **The floor.** A frame lists just the lights that reach it, or else just the first of the brightest, in order of their ids. Each has the id and the position that it has with no floor. It's brighter by exactly the dim lights that it's the nearest to, with a tie going to the lowest id. The frame's segments and brightness are the same as with no floor.
+- **The shape** doesn't depend on the timing, the number of lights or the floor.
 
 The proofs are about the Stet library, and about calls that return. They stop at the C header, and don't say that a call ends or never panics.
 
@@ -96,7 +107,7 @@ The proofs are about the Stet library, and about calls that return. They stop at
 - How much memory growing takes.
 - That known scenes and seeds still give the shapes and the light that they always have. tests/approved.tests has 31 small bolts, and the C++ tests have five larger ones.
 - That the same input gives the same frames, in any order and on several threads.
-- The C++ wrapper. Its tests check the tree, the obstacles, the targets, the flashes' path and the totals again on 4,500 random scenes and some large ones, and the waypoints on those that have a route.
+- The C++ wrapper. Its tests check the tree, the obstacles, the targets, the flashes' path and the totals again on 4,500 random scenes and some large ones, and the waypoints on those that have a route. On 500 more, they compare several floors with a plain version.
 
 Indexes and arithmetic that aren't proved safe are checked as the library runs. In C++, a failed check while growing a bolt or making a frame throws `lightning::Stopped`, and a lack of memory throws `std::bad_alloc`.
 
@@ -108,10 +119,11 @@ Indexes and arithmetic that aren't proved safe are checked as the library runs. 
 | tests/approved.tests | Shapes and light that mustn't change |
 | tests/targets.tests | Bolts that meet a thin roof or a wire |
 | tests/routes.tests | Bolts that follow a route |
+| tests/floors.tests | Bolts that have a floor |
 | core/space, distances, field, sources | The grid, and the electric field in it |
 | core/tree, leader, growth, strike | The bolt's shape, how it grows, and where it strikes |
 | core/route, leg | Following a route, and planning the leg to each waypoint |
 | core/timing, shares, glow, light_due | Which segment gives how much light, and when |
-| core/segments, rig | A frame's segments and lights |
+| core/segments, rig, floor | A frame's segments and lights, and switching off the dim ones |
 | core/scene, problem | The input, and why it may be refused |
 | hosts/cpp/ | The wrapper lightning.hpp, the demo and the C++ tests |
