@@ -82,18 +82,18 @@ The braces matter, since a fourth argument is a limit on memory. From C, pass a 
 Input is refused just when it has one of the faults in core/problem.stet, though which one is named is only tested. For every bolt that's accepted, and every frame that's returned:
 - **A tree.** Each segment starts at the origin, or at the end of an earlier segment in that frame. No two end in the same place, none ends at the origin, and all are in the grid.
 - **Obstacles.** No point of a segment, and no light, is in an obstacle or on its surface.
-- **Targets.** No segment but the last meets a target, which means that no point of it is in one or on its surface.
+- **Targets.** Only the last segment to grow can meet a target. A segment meets one if any point of it is inside, or on the surface.
 - **The outcome.** The bolt says that it struck just when a segment meets a target. That segment then ends inside a target, and the outcome names the first in the list that has its cell. The bolt never has more segments than you allowed.
-- **The route.** `passes` has just the waypoints that were passed, in order. Each id is that of the first segment to end in the waypoint once its turn had come, or 0 if the origin was in it, and every later segment descends from that end. A bolt that strikes or fizzles has passed them all. If it strikes, they're all on the path from the origin to the target.
+- **The route.** `passes` has a segment's id for each waypoint that was passed, in order, or 0 for the origin. Each is passed by the first segment to end in it once its turn has come. The origin, or a segment that has just passed a waypoint, also passes the next if it's inside it. Every later segment descends from the point that passed it. A bolt that strikes or fizzles has passed every waypoint. If it strikes, they're all on the path from the origin to the target.
 - **Blocked.** A bolt that says it's blocked names the next waypoint, and has grown nothing since it passed the one before. No chain of cells that share faces leads from there into that waypoint without entering an obstacle, a target or a cell of the bolt.
 - **Only the channel flashes.** A segment only flashes if it's on the path from the origin to a point inside the target that was struck. Any other segment is just as bright whatever flashes you ask for, and is dark in each frame that starts after the afterglow.
-- **No flash is lost or shown twice.** A flash lasts from its delay until it has travelled the channel and faded. If the bolt struck, a frame or a run of frames has at least the light of the flashes that are wholly within it, and at most that of those that touch it, at your rate and cue. The frames of `frame_range` add up to exactly your flashes.
+- **No flash is lost or shown twice.** A flash lasts from its delay until it has travelled the channel and faded. If the bolt struck, the flash light in the frames of `frame_range` adds up to exactly your flashes. Any frame, or run of frames, then has all the light of each flash that's wholly within it, and no more than that of the flashes that overlap it.
 - **The leader's light.** The rest of those frames' light adds up to exactly `leader_brightness`, unless the bolt has no segments.
-- **Lights.** There are never more than you allowed, and their ids are distinct and below that number. Each has a brightness above 0, and they add up to exactly the segments' total. With no floor, each stands for a group of segments, is at the end of one of them, and is as bright as they are together.
-- **The floor.** A frame lists just the lights that reach it, or else just the first of the brightest, in order of their ids. Each has the id and the position that it has with no floor. It's brighter by exactly the dim lights that it's the nearest to, with a tie going to the lowest id. The frame's segments and brightness are the same as with no floor.
+- **Lights.** There are never more than you allowed, and their ids are distinct and below that number. Each has a brightness above 0, and they add up to exactly the segments' total. With no floor, each stands for a group of segments, and is as bright as they are together. It's at the end of one of them, though that one may be dark in this frame, and not listed.
+- **The floor.** A frame lists just the lights that reach the floor, in order of their ids. If none does, it lists just the brightest. Each keeps the id and the position that it has with no floor. All of a dim light's brightness goes to the nearest light that stays on. A tie for brightest or nearest goes to the lowest id. The frame's segments and brightness are the same as with no floor.
 - **The shape** doesn't depend on the timing, the number of lights or the floor.
 
-The proofs are about the Stet library, and about calls that return. They stop at the C header, and don't say that a call ends or never panics.
+The proofs are about the Stet library, and about calls that return. They stop at the C header, and don't say that a call ends or never panics. Nor do they say that a bolt strikes when it could, or that the lights are near the part of it that's lit.
 
 ## What's only tested
 - That the bolt strikes whenever there's a way to a target after its last waypoint, that it does so on cue, and that growing ends without a panic.
