@@ -26,3 +26,32 @@ All of it was through a C++ caller of the released library, and only the bug abo
 - Curves of up to 1,000 waypoints that cross themselves, coil, double back or end on a rod. In open space, only a one-cell waypoint that the route came back to was seen to block one.
 - Pinholes, pipes, 120,000 obstacles, long and flat grids, and 256³, for time and for tangles.
 - Freeing the input after growing, moving bolts between threads, frames from four threads at once, running out of memory under about 400 limits, a grid of 65,535³, and NaN.
+
+## 2027-01-09, at fb04e4d
+A second look at the same code, at what the review above left out. The usual scene and "around" are as they are there.
+
+### Bugs
+**1. One later waypoint that can't be avoided stops the bolt from going around the others, so it blocks itself and loses its flashes.**
+- **Input.** The usual scene, with two walls of obstacles, each one cell thick and as wide as the grid. The wall at y = 55 has a hatch, at x and z from 31 to 33. The wall at y = 40 has a hole at the one cell (32, 40, 32), and a window from (55, 40, 28) to (60, 40, 36). The route is around (32, 34, 32), the one cell (32, 40, 32), around (20, 50, 32), and around (32, 55, 32), which is in the hatch.
+- **Right answer.** It goes down through the window, comes back up through the hole, and strikes. NOTES.md says that the bolt takes any detour for a later waypoint of up to 27 cells, and the window is one. It does strike for each seed from 0 to 99 if the last waypoint is left out, or is made one cell taller, so that it has 36 cells.
+- **What it did.** It went down through the hole, and was blocked at waypoint 1, for all 100 seeds. With seed 7 it stops after 37 segments. So adding a waypoint at the end of a route broke its start, and trying another seed, as README.md suggests, doesn't help.
+- **With a wider hole** of 3 × 3, and waypoint 1 around (32, 40, 32), it strikes. But it goes through that waypoint early for all 100 seeds, against none when the last waypoint has 36 cells.
+
+**2. A curve of 100 waypoints can take more than ten times as long as its scene without it.** This one is minor.
+- **Input.** 256³ cells, the origin at (128, 6, 128), the ground, seed 7, and waypoints around (128 + 76 cos(i / 5), 20 + 2i, 128 + 76 sin(i / 5)), rounded, for i from 0 to 99. That's a spiral that climbs from near the ground.
+- **Right answer.** At most ten times the time with no route, as NOTES.md says. That was 1.7 s and 1.9 s in two runs.
+- **What it did.** It took 26 s and 24 s, which is 15 and 13 times as long. A like spiral on 128³ is within the rule, at under 6 times. A bolt from the top of 256³ with no route takes 30 s here, so you may prefer to reword the rule.
+
+Bug 1 of the review above is still there, and also shows with **an attractor that's wholly inside a target.** One of strength 1,000 reshaped 736 of 3,624 small random bolts that had a route, and none of 3,593 that had none.
+
+### For the owner to decide
+- **A route fails on a small stack.** On a thread with 64 KB, the zigzag throws `lightning::Stopped`, with "Depth at core/leg.stet:78". With 128 KB it grows. `stet release` asks for about 1 MB, and README.md gives no figure.
+- **From C, giving a floor in place aborts the program.** That's `lightning_Bolt_with_floor` with the same bolt as its input and its result. It prints "an edited argument overlaps another". README.md doesn't say that the result needs a second variable. The C++ wrapper isn't affected.
+
+### What I tried
+All of it was through C++ and C callers of the released library.
+- Changes that shouldn't reshape a bolt, on 7,200 random scenes: reordering obstacles and attractors, repeating boxes and waypoints, cutting obstacles and targets into single cells, and adding a target out of reach, or an attractor or a waypoint on the origin. A limit on segments only cut the same bolt short.
+- 18,000 random scenes of up to 72³, with thin plates, large waypoints and strengths from 1e-4 to 1e9. None stopped, took over 2 s or grew over 3,500 segments.
+- Curves through doors and tunnels from one to three cells wide, rings of several laps, waypoints in pits and on targets, a branching of 0, weak attractors, and the time and memory of curves in about 30 scenes.
+- What a renderer does to a library: other rounding modes, flushing to zero, floating-point traps, fibers, loading it as a plug-in, and growing on eight threads while some calls run out of memory. The bolts were the same, and 32,000 short-lived ones leaked nothing.
+- `stet build` against `stet release`, Valgrind and the sanitizers, which all gave the same frames. The ticket's case 3 from plain C, the demo with bad arguments, and frame times with 1,000 flashes and a light for each segment.
