@@ -1,7 +1,7 @@
 # Notes
 
 ## Open questions
-1. **What should a frame have when none of its lights reaches the floor?** Switching them all off would leave no light to take over, and would break rule 5. So for now the brightest stays on, with its own id and position, and takes over from all the others. Of several that are equally bright, it's the one with the lowest id. That light may still be dimmer than the floor. A frame with no light at all would save one more shadow pass, but needs an exception to rule 5.
+None.
 
 ## Rules that must always hold
 1. The bolt is always a tree joined to its origin, in every frame.
@@ -18,6 +18,7 @@
 12. A scene with no route, or an empty one, gives the same frames as it did before there were routes, and is no slower.
 13. A light that reaches the floor stays on, with the id and the position that it would have had with no floor.
 14. The floor changes nothing but the lights. With none, every frame is as it was before there were floors, and is no slower.
+15. If none of a frame's lights reaches the floor, the brightest stays on, with its own id and position, and takes over from all the others. Of several that are equally bright, it's the one with the lowest id.
 
 ## Other rules
 - An obstacle wins where it overlaps a target or an attractor, and a target wins over an attractor. So a solid thing that should be struck needs a target that sticks out of it.
