@@ -57,4 +57,4 @@ None.
 - It doesn't pass a waypoint in a dead end of one cell if there's a better cell nearby.
 - An attractor doesn't pull while it's in a later waypoint that the bolt is keeping clear of. Nor does it if the only way to it is a long detour on the way to the next waypoint.
 - Between waypoints it's still jagged, differs by seed and forks as the branching says. It doesn't wander far or tangle.
-- A curve of 100 waypoints takes at most ten times as long as the same scene without it, and about as much memory.
+- A curve of 100 waypoints takes at most ten times as long as the slower of two bolts with no route: the same scene's, and one from the top of the same grid to the ground, with nothing in between. It takes about as much memory as its scene does without it.

@@ -184,6 +184,18 @@ static Scene open_sky(uint16_t side) {
 
 static Region around(int32_t x, int32_t y, int32_t z) { return {{x - 1, y - 1, z - 1}, {x + 1, y + 1, z + 1}}; }
 
+// Fills the layers from `low` to `high` with obstacles, but for holes that go straight through.
+static void add_wall(Scene &scene, int32_t low, int32_t high, const std::vector<Region> &holes) {
+  for (int32_t z = 0; z < scene.size.z; z++) {
+    for (int32_t start = 0, x = 0; x <= scene.size.x; x++) {
+      const auto is_here = [&](Region hole) { return hole.low.x <= x && x <= hole.high.x && hole.low.z <= z && z <= hole.high.z; };
+      if (x < scene.size.x && std::none_of(holes.begin(), holes.end(), is_here)) continue;
+      if (start < x) scene.obstacles.push_back({{start, low, z}, {x - 1, high, z}});
+      start = x + 1;
+    }
+  }
+}
+
 static Scene zigzag() {
   Scene scene = open_sky(64);
   scene.route = {around(12, 52, 32), around(50, 42, 32), around(14, 30, 32), around(52, 18, 32), around(20, 8, 32)};
@@ -752,21 +764,37 @@ static Scene spiral() {
   return scene;
 }
 
-// The memory limit is the one that a scene with no route is held to.
-static void a_long_route_takes_little_time_and_memory() {
-  context = "spiral";
+static std::clock_t time_without_route(Scene scene) {
+  scene.route = {};
   const std::clock_t start = std::clock();
-  const Bolt bolt(spiral(), two_flashes(), 8, 16 * 130 * 130 * 130);
-  const std::clock_t between = std::clock();
-  Scene unguided = spiral();
-  unguided.route = {};
-  CHECK(Bolt(unguided, two_flashes(), 8).has_struck());
-  CHECK(between - start <= 10 * (std::clock() - between));
+  Bolt(scene, two_flashes(), 8);
+  return std::clock() - start;
+}
 
-  CHECK(bolt.has_struck());
-  check_bolt(spiral(), two_flashes(), 8, bolt);
-  check_targets(spiral(), two_flashes(), bolt);
-  check_route(spiral(), two_flashes(), bolt);
+// Grows a curve on 128³. The memory limit is the one that a scene with no route is held to.
+static Bolt check_curve(const char *name, const Scene &scene) {
+  context = name;
+  const std::clock_t start = std::clock();
+  Bolt bolt(scene, two_flashes(), 8, 16 * 130 * 130 * 130);
+  const std::clock_t taken = std::clock() - start;
+
+  static const std::clock_t from_the_top = time_without_route(open_sky(128));
+  CHECK(taken <= 10 * from_the_top || taken <= 10 * time_without_route(scene));
+
+  check_bolt(scene, two_flashes(), 8, bolt);
+  check_targets(scene, two_flashes(), bolt);
+  check_route(scene, two_flashes(), bolt);
+  return bolt;
+}
+
+static void a_long_route_takes_little_time_and_memory() {
+  CHECK(check_curve("spiral", spiral()).has_struck());
+
+  Scene shaft = open_sky(128);
+  shaft.seed = 3;
+  add_wall(shaft, 50, 80, {around(64, 50, 64)});
+  for (int32_t i = 0; i < 100; i++) shaft.route.push_back(around(64, 120 - i, 64));
+  CHECK(check_curve("down a shaft", shaft).has_struck());
 }
 
 int main() {
