@@ -1,6 +1,9 @@
 // Checks the rules on what a C++ caller really gets, with geometry of its own.
+#include <pthread.h>
+
 #include <algorithm>
 #include <array>
+#include <climits>
 #include <cmath>
 #include <cstdio>
 #include <cstdlib>
@@ -693,6 +696,23 @@ static void threads_get_the_same_frames_in_any_order() {
   for (std::thread &thread : threads) thread.join();
 }
 
+static void a_route_needs_little_stack() {
+  context = "small stack";
+  const auto grow = [](void *) -> void * {
+    const Bolt bolt(zigzag(), two_flashes(), {8, 10'000});
+    CHECK(bolt.has_struck());
+    check_bolt(zigzag(), two_flashes(), 8, bolt);
+    return nullptr;
+  };
+
+  pthread_attr_t attributes;
+  pthread_t thread;
+  const size_t stack_size = std::max<size_t>(64 << 10, PTHREAD_STACK_MIN);
+  CHECK(pthread_attr_init(&attributes) == 0 && pthread_attr_setstacksize(&attributes, stack_size) == 0);
+  CHECK(pthread_create(&thread, &attributes, grow, nullptr) == 0 && pthread_join(thread, nullptr) == 0);
+  pthread_attr_destroy(&attributes);
+}
+
 template <class Error> static std::string error_from(const Scene &scene, size_t max_bytes = 0) {
   try {
     Bolt(scene, two_flashes(), 4, max_bytes);
@@ -813,6 +833,7 @@ int main() {
   a_floor_works_with_a_light_for_each_segment();
   approved_shots_are_unchanged();
   threads_get_the_same_frames_in_any_order();
+  a_route_needs_little_stack();
   errors_are_exceptions();
   memory_depends_on_the_grid();
   an_attractor_takes_no_more_memory();
