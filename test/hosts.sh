@@ -3,6 +3,10 @@
 set -eu
 
 stet build --lib c lightning.stet -o dist/c
+
+# The header's figure for the stack only holds if no call recurses.
+if grep 'uses recursion' dist/c/lightning.h; then exit 1; fi
+
 cc -O2 -DSTET_HIDES_NOTHING -c dist/c/lightning_rt.c -o dist/lightning_rt.o
 
 compile() {
