@@ -46,6 +46,7 @@ int main() {
 - **Guiding.** A target ends the bolt. An attractor draws it until it's touched, and the bolt goes on from there. Attractors can't force an order, as a route does. The pull depends on distance as well as strength, so a near one may be taken before one that's 100 times as strong, and a weak one may be passed by. One in a dead end may be touched only by a branch, which doesn't flash. One that's many times as far as the nearest target isn't felt, however strong it is. So look at the bolt that you get, and keep the scene and seed that you approve.
 - **Targets** may be as thin as one cell. The first segment that meets one, even at an edge or a corner, is the bolt's last, and ends inside a target.
 - **Time.** A frame holds all the light from its start to the next frame's, so even the shortest flash is in one. Ask for frames in any order, from any thread. Changing the timing, the number of lights or the floor never changes the shape.
+- **Stack.** Give a thread that calls the library 128 KB, on top of what your own code needs. That's enough for any scene or route. With too little, a call can crash the program.
 - **Brightness** is an amount of light, in a unit of your choice. A flash's is its total over the whole channel and all frames. Use numbers in the millions, so that each segment's whole-number share is smooth.
 - **Lights** keep their ids from frame to frame, and don't move once the bolt has grown.
 
@@ -104,7 +105,7 @@ The proofs are about the Stet library, and about calls that return. They stop at
 - That frames outside `frame_range` are empty, and that a dark segment is only listed if it leads to a lit one.
 - The field, against a plain solver, and how the bolt follows it and the attractors.
 - How the segments are grouped for the lights. So it's only tested that the lights are on the part that has grown, stay put, and light a distant point much as the segments do.
-- How much memory growing takes.
+- How much memory and stack growing takes.
 - That known scenes and seeds still give the shapes and the light that they always have. tests/approved.tests has 31 small bolts, and the C++ tests have five larger ones.
 - That the same input gives the same frames, in any order and on several threads.
 - The C++ wrapper. Its tests check the tree, the obstacles, the targets, the flashes' path and the totals again on 4,500 random scenes and some large ones, and the waypoints on those that have a route. On 500 more, they compare several floors with a plain version.
@@ -122,7 +123,7 @@ Indexes and arithmetic that aren't proved safe are checked as the library runs. 
 | tests/floors.tests | Bolts that have a floor |
 | core/space, distances, field, sources | The grid, and the electric field in it |
 | core/tree, leader, growth, strike | The bolt's shape, how it grows, and where it strikes |
-| core/route, leg | Following a route, and planning the leg to each waypoint |
+| core/route, leg, rooms | Following a route, planning the leg to each waypoint, and choosing what it avoids |
 | core/timing, shares, glow, light_due | Which segment gives how much light, and when |
 | core/segments, rig, floor | A frame's segments and lights, and switching off the dim ones |
 | core/scene, problem | The input, and why it may be refused |

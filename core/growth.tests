@@ -1,6 +1,6 @@
-import ./helpers { SmallRegion, box, cell, cells_of, spot }
+import ./helpers { SmallRegion, box, cell, flood, spot }
 import ./scene { Attractor }
-import ./space { Cell, GridSize, Region }
+import ./space { GridSize, Region }
 
 // A flat sky, with the ground as its target.
 fn sky() -> Scene {
@@ -14,23 +14,6 @@ fn sky() -> Scene {
 fn Growth.fork_count(self) -> Int {
   parents = @tree.joints[1..].map(joint => joint.parent)
   parents.size - Set.of(parents).size
-}
-
-// The plain way to find every cell that has a path from the origin.
-fn flood(scene: Scene) -> List<Cell> {
-  open = cells_of(scene.size.region()).filter(at => not scene.obstacles.any(each => each.has(at)))
-  var found: List<Cell> = [scene.origin], next = 0
-  while next < found.size {
-    from = found[next]
-    for to in open {
-      gap = (to.x - from.x).abs() + (to.y - from.y).abs() + (to.z - from.z).abs()
-      if gap == 1 { _ = found.push_unique(to) }
-    }
-
-    next += 1
-  }
-
-  found
 }
 
 test "it strikes just when there's a way to a target" (

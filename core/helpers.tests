@@ -1,5 +1,6 @@
-// Short ways for tests to write cells and regions.
+// Short ways for tests to write cells and regions, and to search a small grid.
 
+import ./scene { Scene }
 import ./space { Cell, Region }
 
 pub fn cell(x: Int, y: Int, z: Int) -> Cell { Cell { x: i32(x), y: i32(y), z: i32(z) } }
@@ -17,6 +18,23 @@ pub fn cells_of(region: Region) -> List<Cell> {
   }
 
   cells
+}
+
+// The plain way to find every cell that has a path from the origin.
+pub fn flood(scene: Scene) -> List<Cell> {
+  open = cells_of(scene.size.region()).filter(at => not scene.obstacles.any(each => each.has(at)))
+  var found: List<Cell> = [scene.origin], next = 0
+  while next < found.size {
+    from = found[next]
+    for to in open {
+      gap = (to.x - from.x).abs() + (to.y - from.y).abs() + (to.z - from.z).abs()
+      if gap == 1 { _ = found.push_unique(to) }
+    }
+
+    next += 1
+  }
+
+  found
 }
 
 // A generated region that's near a small grid, and may hang over its edge.

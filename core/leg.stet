@@ -3,6 +3,7 @@
 
 import ./distances { distance_between, is_cut_off }
 import ./field { lead_of }
+import ./rooms { avoidable }
 import ./scene { Attractor, Scene }
 import ./space { Cell, GridSize, Region, Space, span }
 
@@ -64,23 +65,17 @@ fn nooks_in(scene: Scene) -> List<Region> {
   nooks
 }
 
-// Walls off each of the regions in turn, unless that would leave no way to the scene's target. It
-// tries many at once, since there's usually room for all.
-fn keep_clear(take scene: Scene, regions: [Region]) -> Scene {
-  decreases regions.size
-
+// Walls off each of the regions in turn, unless that would leave no way to the scene's target.
+fn keep_clear(scene: Scene, regions: [Region]) -> Scene {
   claim result.size == scene.size and result.origin == scene.origin
   claim result.targets == scene.targets and result.max_segments == scene.max_segments
   claim every obstacle in scene.obstacles { result.obstacles.has(obstacle) }
 
-  if regions.is_empty() { return scene }
+  with_walls(scene, avoidable_in(scene, regions))
+}
 
-  walled = with_walls(scene, regions)
-  if distance_in(walled) is not none { return walled }
-  if regions.size == 1 { return scene }
-
-  half = regions.size / 2
-  keep_clear(keep_clear(scene, regions[..half]), regions[half..])
+fn avoidable_in(scene: Scene, regions: [Region]) -> List<Region> {
+  avoidable(regions, scene.origin, scene.targets[0], Space.new(scene.size, scene.obstacles))
 }
 
 // Makes obstacles of some parts of the grid, apart from the origin's cell.

@@ -696,6 +696,7 @@ static void threads_get_the_same_frames_in_any_order() {
   for (std::thread &thread : threads) thread.join();
 }
 
+// This is half of the stack that README.md asks for.
 static void a_route_needs_little_stack() {
   context = "small stack";
   const auto grow = [](void *) -> void * {
