@@ -66,7 +66,7 @@ for (int64_t id : bolt.passes()) std::cout << "A spark goes at the end of segmen
 ```
 - **Passing.** The first segment that ends in the next waypoint passes it, and all that grows afterwards descends from that end. So waypoints that are close together leave room for only short branches. Until the last is passed, the bolt goes around the targets. Attractors still pull.
 - **Being blocked.** The bolt can't go through a cell that it's already in. If there's no way to the next waypoint, it stops at once and misses. If it has passed them all and has no way to a target, it fizzles.
-- **It can wall itself in.** It keeps clear of later waypoints where it has room, but in a tunnel or a flat grid it may still cut itself off, and another seed may do better. A waypoint that the route comes back to needs a free cell for each visit.
+- **It can wall itself in.** It keeps clear of later waypoints where it has room, but in a tunnel or a flat grid it may still cut itself off, and another seed may do better. It can also plug a small opening that it has to go through again. A route that went three times through a hole of 2 × 2 cells in a wall was blocked for 49 of 100 seeds. The cure is a wider opening: with 3 × 3, all of them struck. A waypoint that the route comes back to needs a free cell for each visit.
 - **Time and memory.** A route takes about 16 bytes for each cell. Its time depends on how far apart the waypoints are. A curve of 100 takes at most ten times as long as the slower of two bolts with no route: the same scene's, and one from the top of the empty grid to the ground. On 128³, a spiral takes less time than that bolt, but 100 waypoints that are scattered all over the grid take 40 times as long.
 
 ## Give it a floor

@@ -8,6 +8,7 @@
 #include <cstdio>
 #include <cstdlib>
 #include <ctime>
+#include <future>
 #include <map>
 #include <random>
 #include <set>
@@ -322,13 +323,20 @@ static void a_roof_and_a_wire_stop_every_bolt() {
   }
 }
 
-// Grows a scene with each seed from 0 to 29, checks the rules, and then calls `check`.
-template <class Check> static void with_30_seeds(const char *name, Scene scene, Check check) {
+// Grows a scene with each seed below `count`, checks the rules, and then calls `check`. It grows
+// several at once, to save time.
+template <class Check> static void with_seeds(unsigned count, const char *name, Scene scene, Check check) {
   Timing timing = two_flashes();
   timing.leader_brightness = 1'000'000'000;
-  for (scene.seed = 0; scene.seed < 30; scene.seed++) {
-    context = std::string(name) + " with seed " + std::to_string(scene.seed);
-    const Bolt bolt(scene, timing, 8);
+  std::vector<std::future<Bolt>> bolts;
+  for (unsigned seed = 0; seed < count; seed++) {
+    while (bolts.size() < std::min(count, seed + 8)) {
+      scene.seed = bolts.size();
+      bolts.push_back(std::async(std::launch::async, [=] { return Bolt(scene, timing, 8); }));
+    }
+
+    context = std::string(name) + " with seed " + std::to_string(seed);
+    const Bolt bolt = bolts[seed].get();
     check_bolt(scene, timing, 8, bolt);
     check_staging(scene, timing, bolt);
     check_targets(scene, timing, bolt);
@@ -348,7 +356,7 @@ static double flashing_length(const std::vector<Segment> &segments) {
 static void the_zigzag_is_still_lightning() {
   size_t all = 0, on_branches = 0;
   std::set<double> lengths;
-  with_30_seeds("zigzag", zigzag(), [&](const Bolt &bolt, const auto &segments) {
+  with_seeds(30, "zigzag", zigzag(), [&](const Bolt &bolt, const auto &segments) {
     CHECK(bolt.has_struck() && flashing_length(segments) < 360);
     lengths.insert(flashing_length(segments));
     all += segments.size();
@@ -358,7 +366,7 @@ static void the_zigzag_is_still_lightning() {
 
   Scene lured = zigzag();
   lured.attractors = {{around(55, 60, 55), 1e6f}};
-  with_30_seeds("lured zigzag", lured, [&](const Bolt &bolt, const auto &segments) {
+  with_seeds(30, "lured zigzag", lured, [&](const Bolt &bolt, const auto &segments) {
     CHECK(bolt.has_struck());
     CHECK(std::any_of(segments.begin(), segments.end(),
                       [](const Segment &s) { return touches(s.to, s.to, around(55, 60, 55)); }));
@@ -375,7 +383,7 @@ static void short_legs_fork_as_the_branching_says() {
   for (float branching : {0.f, 0.5f, 1.f}) {
     scene.branching = branching;
     forks.push_back(0);
-    with_30_seeds("short legs", scene, [&](const Bolt &, const auto &segments) {
+    with_seeds(30, "short legs", scene, [&](const Bolt &, const auto &segments) {
       std::set<int64_t> parents;
       for (const Segment &s : segments) forks.back() += !parents.insert(s.parent.is_some ? s.parent.value : -1).second;
     });
@@ -386,12 +394,12 @@ static void short_legs_fork_as_the_branching_says() {
 static void a_route_may_double_back() {
   Scene scene = open_sky(64);
   scene.route = {around(12, 20, 32), around(12, 50, 32), around(52, 50, 32), around(52, 15, 32)};
-  with_30_seeds("doubling back", scene, [](const Bolt &bolt, const auto &segments) {
+  with_seeds(30, "doubling back", scene, [](const Bolt &bolt, const auto &segments) {
     CHECK(bolt.has_struck() && flashing_length(segments) < 340);  // The straight lines come to 168.
   });
 
   scene.route = {around(20, 40, 32), around(44, 40, 32), around(20, 40, 32)};
-  with_30_seeds("the same box", scene, [](const Bolt &bolt, const auto &) {
+  with_seeds(30, "the same box", scene, [](const Bolt &bolt, const auto &) {
     const std::vector<int64_t> passes = bolt.passes();
     CHECK(bolt.has_struck() && 0 < passes[0] && passes[0] < passes[1] && passes[1] < passes[2]);
   });
@@ -401,12 +409,20 @@ static void later_waypoints_are_kept_clear() {
   Scene scene = open_sky(64);
   scene.branching = 1;
   scene.route = {{{32, 20, 32}, {32, 20, 32}}, {{32, 30, 32}, {32, 30, 32}}};
-  with_30_seeds("one cell on the way", scene, [](const Bolt &bolt, const auto &) { CHECK(bolt.has_struck()); });
+  with_seeds(30, "one cell on the way", scene, [](const Bolt &bolt, const auto &) { CHECK(bolt.has_struck()); });
 
   scene = open_sky(24);
   scene.branching = 1;
   for (int32_t y = 3; y < 20; y += 2) scene.route.push_back({{12, y, 12}, {12, y, 12}});
-  with_30_seeds("back up a ladder", scene, [](const Bolt &bolt, const auto &) { CHECK(bolt.has_struck()); });
+  with_seeds(30, "back up a ladder", scene, [](const Bolt &bolt, const auto &) { CHECK(bolt.has_struck()); });
+}
+
+// A smaller hole is a limit that README.md gives.
+static void a_hole_of_three_by_three_has_room_for_three_crossings() {
+  Scene scene = open_sky(64);
+  add_wall(scene, 30, 30, {around(32, 30, 32)});
+  scene.route = {around(10, 15, 10), around(50, 50, 50), around(50, 15, 10)};
+  with_seeds(100, "three crossings", scene, [](const Bolt &bolt, const auto &) { CHECK(bolt.has_struck()); });
 }
 
 static void a_route_goes_around_targets() {
@@ -414,10 +430,10 @@ static void a_route_goes_around_targets() {
   scene.origin = {4, 2, 32};
   scene.targets.push_back({{30, 0, 0}, {30, 40, 63}});
   scene.route = {around(58, 10, 32)};
-  with_30_seeds("low wall", scene, [](const Bolt &bolt, const auto &) { CHECK(bolt.has_struck()); });
+  with_seeds(30, "low wall", scene, [](const Bolt &bolt, const auto &) { CHECK(bolt.has_struck()); });
 
   scene.targets[1].high.y = 63;
-  with_30_seeds("high wall", scene, [](const Bolt &bolt, const auto &segments) {
+  with_seeds(30, "high wall", scene, [](const Bolt &bolt, const auto &segments) {
     CHECK(bolt.outcome().kind == lightning_Outcome_blocked && bolt.outcome().blocked == 0 && segments.empty());
     const FrameRange range = bolt.frame_range();
     for (int64_t number = range.first; number <= range.last; number++) CHECK(bolt.frame(number).brightness == 0);
@@ -427,14 +443,14 @@ static void a_route_goes_around_targets() {
 static void a_miss_ends_at_the_last_waypoint_passed() {
   Scene scene = zigzag();
   scene.obstacles = {{{13, 29, 31}, {15, 31, 33}}};
-  with_30_seeds("filled waypoint", scene, [](const Bolt &bolt, const auto &segments) {
+  with_seeds(30, "filled waypoint", scene, [](const Bolt &bolt, const auto &segments) {
     CHECK(bolt.outcome().kind == lightning_Outcome_blocked && bolt.outcome().blocked == 2);
     CHECK(segments.back().id == bolt.passes().at(1));
   });
 
   scene = zigzag();
   scene.targets = {};
-  with_30_seeds("no target", scene, [](const Bolt &bolt, const auto &segments) {
+  with_seeds(30, "no target", scene, [](const Bolt &bolt, const auto &segments) {
     CHECK(bolt.outcome().kind == lightning_Outcome_fizzled && segments.back().id == bolt.passes().at(4));
   });
 }
@@ -827,6 +843,7 @@ int main() {
   short_legs_fork_as_the_branching_says();
   a_route_may_double_back();
   later_waypoints_are_kept_clear();
+  a_hole_of_three_by_three_has_room_for_three_crossings();
   a_route_goes_around_targets();
   a_miss_ends_at_the_last_waypoint_passed();
   random_routes_are_followed_while_there_is_a_way();
