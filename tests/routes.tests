@@ -137,6 +137,25 @@ test "it doesn't pass a waypoint in a dead end, if it has a choice nearby" {
   expect grow(scene).outcome == :struck(0)
 }
 
+// A wall has two holes of one cell. The first waypoint has one, and the second is the other.
+fn two_holes() -> Scene {
+  (first, second) = (cell(4, 10, 1), cell(10, 10, 1))
+  Scene {
+    ..sky(),
+    obstacles: box(cell(0, 10, 0), cell(20, 10, 2))
+      .without(first)
+      .flat_map(side => side.without(second)),
+    targets: [spot(19, 15, 1)],
+    route: [box(cell(3, 8, 0), cell(5, 10, 2)), second.around(0)],
+  }
+}
+
+test "it passes a waypoint in a dead end sooner than enter a small later one" {
+  growth = grow(Scene { ..two_holes(), seed: each(1, 2, 3) })
+  expect growth.tree.joints[growth.passes[0]].cell == cell(4, 10, 1)
+  expect growth.outcome == :struck(0)
+}
+
 // The plain way to tell whether a way leads from a joint into any of the goals.
 fn has_way(scene: Scene, growth: Growth, from: Size, goals: [Region], walls: [Region]) -> Bool {
   var found: List<Cell> = [growth.tree.joints[from].cell], next = 0
