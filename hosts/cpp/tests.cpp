@@ -526,6 +526,100 @@ static bool has_way(const Scene &scene, const std::vector<Segment> &segments, in
   return false;
 }
 
+// How many cells of the grid are in both regions.
+static int64_t cells_in_both(const Scene &scene, Region a, Region b) {
+  int64_t count = 1;
+  for (int axis = 0; axis < 3; axis++) {
+    const int64_t low = std::max({xyz(a.low)[axis], xyz(b.low)[axis], int64_t(0)});
+    const int64_t high = std::min({xyz(a.high)[axis], xyz(b.high)[axis], xyz(scene.size)[axis] - 1});
+    count *= std::max(high - low + 1, int64_t(0));
+  }
+  return count;
+}
+
+static std::vector<Region> obstacles_and_targets(const Scene &scene) {
+  std::vector<Region> walls = scene.obstacles;
+  walls.insert(walls.end(), scene.targets.begin(), scene.targets.end());
+  return walls;
+}
+
+// Checks that a leg only enters a small later waypoint if no way avoids both it and those that the
+// leg stays out of and has to spare first. Returns how many were entered.
+static int check_sparing(const Scene &scene, const std::vector<Segment> &segments, const std::vector<int64_t> &passes) {
+  const auto cells_in = [&](Region region) { return cells_in_both(scene, region, region); };
+  int entered = 0;
+  for (size_t next = 0; next <= passes.size() && next < scene.route.size(); next++) {
+    const int64_t from = next > 0 ? passes[next - 1] : 0, to = next < passes.size() ? passes[next] : segments.size();
+    if (from == to) continue;
+
+    const Point start = from > 0 ? segments[from - 1].to : segments[0].from;
+    std::set<std::pair<int64_t, size_t>> small;
+    for (size_t at = next + 1; at < scene.route.size(); at++) {
+      const Region later = scene.route[at];
+      if (cells_in(later) <= 27 && cells_in_both(scene, later, scene.route[next]) == 0 && !touches(start, start, later)) {
+        small.insert({cells_in(later), at});
+      }
+    }
+
+    std::vector<Region> walls = obstacles_and_targets(scene);
+    for (const auto &[cells, at] : small) {
+      walls.push_back(scene.route[at]);
+      const auto enters = [&](const Segment &s) { return touches(s.to, s.to, walls.back()); };
+      if (std::none_of(segments.begin() + from, segments.begin() + to, enters)) continue;
+
+      CHECK(!has_way(scene, segments, from, {scene.route[next]}, walls));
+      walls.pop_back();
+      entered++;
+    }
+  }
+  return entered;
+}
+
+// Walls with a few holes, and a route that often has a waypoint in one.
+static Scene random_doorways(unsigned seed) {
+  std::mt19937 random(seed);
+  const auto below = [&](int limit) { return int32_t(random() % limit); };
+
+  Scene scene;
+  scene.size = {uint16_t(4 + below(20)), uint16_t(8 + below(8)), uint16_t(1 + below(5))};
+  const auto box_at = [&](int32_t y, int width) {
+    const Cell at{below(scene.size.x), y, below(scene.size.z)};
+    return Region{{at.x - below(width), at.y - below(width), at.z - below(width)},
+                  {at.x + below(width), at.y + below(width), at.z + below(width)}};
+  };
+  scene.origin = box_at(scene.size.y - 1, 1).low;
+  scene.targets = {box_at(0, 2)};
+
+  std::vector<Region> doors;
+  for (int32_t y = 2; y < scene.origin.y; y += 2 + below(5)) {
+    std::vector<Region> holes;
+    for (int count = 1 + below(4); count > 0; count--) holes.push_back(box_at(y, 1 + below(2)));
+    add_wall(scene, y, y, holes);
+    doors.insert(doors.end(), holes.begin(), holes.end());
+  }
+  for (int count = 2 + below(8); count > 0; count--) {
+    const int32_t y = below(scene.size.y);
+    scene.route.push_back(below(2) == 0 ? doors[below(doors.size())] : box_at(y, 1 + below(3)));
+  }
+  scene.branching = below(11) / 10.f;
+  scene.seed = seed;
+  if (below(5) == 0) scene.max_segments = below(40);
+  return scene;
+}
+
+static void random_doorways_are_spared() {
+  int entered = 0;
+  for (unsigned seed = 0; seed < 3000; seed++) {
+    context = "random doorways " + std::to_string(seed);
+    const Scene scene = random_doorways(seed);
+    const Bolt bolt(scene, two_flashes(), 4);
+    check_targets(scene, two_flashes(), bolt);
+    check_route(scene, two_flashes(), bolt);
+    entered += check_sparing(scene, bolt.frame(two_flashes().cue).segments, bolt.passes());
+  }
+  CHECK(entered > 1000);
+}
+
 static void random_routes_are_followed_while_there_is_a_way() {
   std::map<int, int> outcomes;
   for (unsigned seed = 0; seed < 1500; seed++) {
@@ -568,8 +662,8 @@ static void random_routes_are_followed_while_there_is_a_way() {
 
     const std::vector<Segment> segments = bolt.frame(timing.cue).segments;
     const std::vector<int64_t> passes = bolt.passes();
-    std::vector<Region> walls = scene.obstacles;
-    walls.insert(walls.end(), scene.targets.begin(), scene.targets.end());
+    check_sparing(scene, segments, passes);
+    const std::vector<Region> walls = obstacles_and_targets(scene);
     for (size_t at = 0; at <= passes.size(); at++) {
       const int64_t from = at > 0 ? passes[at - 1] : 0;
       if (at < scene.route.size()) {
@@ -893,6 +987,7 @@ int main() {
   a_route_goes_around_targets();
   a_miss_ends_at_the_last_waypoint_passed();
   random_routes_are_followed_while_there_is_a_way();
+  random_doorways_are_spared();
   random_floors_match_a_plain_version();
   a_floor_works_with_a_light_for_each_segment();
   approved_shots_are_unchanged();
