@@ -1,7 +1,8 @@
 # Notes
 
 ## Open questions
-None.
+1. **Should a detour give way to the rule on time?** For now rule 16 wins, and a route that it keeps sending far out of its way can take more than ten times as long. One that stitches back and forth through a wall whose ten holes are all later waypoints took 35 times as long, since each crossing goes to the last hole.
+2. **Should `max_segments` only ever cut the same bolt short?** It does, but for one case. If the limit stops a leg that's heading into a waypoint that it would have to spare, the bolt stays as it always was, under rule 8. With a higher limit, that whole leg goes another way.
 
 ## Rules that must always hold
 1. The bolt is always a tree joined to its origin, in every frame.
@@ -19,6 +20,7 @@ None.
 13. A light that reaches the floor stays on, with the id and the position that it would have had with no floor.
 14. The floor changes nothing but the lights. With none, every frame is as it was before there were floors, and is no slower.
 15. If none of a frame's lights reaches the floor, the brightest stays on, with its own id and position, and takes over from all the others. Of several that are equally bright, it's the one with the lowest id.
+16. On the way to the next waypoint, the bolt enters a small later one only if no way avoids both it and the other small ones that it stays out of. To enter is to end a segment there.
 
 ## Other rules
 - An obstacle wins where it overlaps a target or an attractor, and a target wins over an attractor. So a solid thing that should be struck needs a target that sticks out of it.
@@ -53,8 +55,10 @@ None.
 - A way is a chain of cells that share faces, from where the last waypoint was passed, or else from the origin. It avoids the obstacles, the targets, and the cells that the bolt was in at that moment, which are the origin's and those where a segment ends.
 - If there's a way to the next waypoint, the bolt gets there. If there's none, it's blocked at once, even if it has just used up its segments. That's a miss, and not an error.
 - After the last waypoint, the bolt strikes whenever a way leads into a target.
-- Where it has room, the bolt keeps clear of later waypoints and of the cells around them, smallest first. It takes any detour for one of up to 27 cells, but crosses a larger one sooner than go far out of its way.
-- It doesn't pass a waypoint in a dead end of one cell if there's a better cell nearby.
+- A later waypoint is small if it has at most 27 cells in the grid, doesn't overlap the next waypoint, and doesn't hold the cell that the bolt sets out from for that one. Its whole box counts for this, even where that's in an obstacle or a target.
+- Where it must choose between small ones, the bolt spares the one with the fewest cells, and then the earliest in the route.
+- Where it has room, it also keeps clear of the other later waypoints, and of the cells around them all, smallest first. But it crosses those sooner than go far out of its way.
+- It doesn't pass a waypoint in a dead end of one cell if there's a better cell nearby. Sparing a small waypoint comes before that.
 - An attractor doesn't pull while it's in a later waypoint that the bolt is keeping clear of. Nor does it if the only way to it is a long detour on the way to the next waypoint.
 - Between waypoints it's still jagged, differs by seed and forks as the branching says. It doesn't wander far or tangle.
 - A curve of 100 waypoints takes at most ten times as long as the slower of two bolts with no route: the same scene's, and one from the top of the same grid to the ground, with nothing in between. It takes about as much memory as its scene does without it.

@@ -17,38 +17,67 @@ const short_leg_reach = 16
 // bolt only goes around a larger one if it can do so within the leg's window.
 const small_waypoint = 27
 
-// Returns none if there's no way from the scene's origin to the waypoint.
+// Returns none if there's no way from the scene's origin to the waypoint. If some small later
+// waypoint can't be avoided, or the way around ends in a nook, the leg may also cross others.
 pub fn Leg.to(waypoint: Region, later: [Region], scene: Scene) -> Leg? {
-  claim if result is none {
+  claim if result is some(leg) {
+    leg.is_for(waypoint, scene)
+  } else {
     is_cut_off(scene.origin, waypoint, scene.size, scene.obstacles + scene.targets)
   }
 
-  claim if result is some(leg) {
-    leg.leads_to(waypoint)
-      and is_moved(scene.origin, leg.scene.origin, leg.window.low)
-      and leg.scene.max_segments == scene.max_segments
-      and every target in scene.targets { leg.walls_off(target) }
-  }
+  whole = aimed_at(waypoint, scene)
+  small = small_among(later, waypoint, scene)
+  window = window_for(with_walls(whole, small)) else try window_for(whole)
+  Leg.within(window, whole, later, [])
+}
 
-  whole = Scene { ..scene, obstacles: scene.obstacles + scene.targets, targets: [waypoint] }
-  grid = scene.size.region()
-  ahead = later.filter(each => not each.is_beside(grid)).map(each => each.overlap(grid))
+// Returns a leg that walls off the waypoints that `to_spare` picked, whatever else that costs.
+pub fn Leg.sparing(spared: [Region], waypoint: Region, later: [Region], scene: Scene) -> Leg {
+  claim result.is_for(waypoint, scene)
 
-  // One that's at either end of the leg may be unavoidable, and isn't worth a search of the grid.
-  small = ahead.filter(
+  whole = aimed_at(waypoint, scene)
+  window = window_for(with_walls(whole, spared)) else panic("a way avoids all that are spared")
+  Leg.within(window, whole, later, spared)
+}
+
+// Returns the small later waypoints that the bolt has to stay out of. Where it can't avoid them
+// all, the one with the fewest cells comes first, and then the earliest.
+pub fn to_spare(small: [Region], waypoint: Region, scene: Scene) -> List<Region> {
+  avoidable_in(aimed_at(waypoint, scene), small.sorted_by(each => each.cell_count()))
+}
+
+// Returns the later waypoints that are small on the way from the scene's origin to this one.
+pub fn small_among(later: [Region], waypoint: Region, scene: Scene) -> List<Region> {
+  parts_in_grid(later, scene.size).filter(
     each => each.cell_count() <= small_waypoint
       and each.is_beside(waypoint)
       and not each.has(scene.origin)
   )
-  window = window_for(with_walls(whole, small)) else try window_for(whole)
+}
 
-  part = cropped(whole, window)
+fn parts_in_grid(regions: [Region], size: GridSize) -> List<Region> {
+  grid = size.region()
+  regions.filter(each => not each.is_beside(grid)).map(each => each.overlap(grid))
+}
 
+// Makes the waypoint the scene's only target, and turns the real targets into obstacles.
+fn aimed_at(waypoint: Region, scene: Scene) -> Scene {
+  Scene { ..scene, obstacles: scene.obstacles + scene.targets, targets: [waypoint] }
+}
+
+// Walls off the spared waypoints, and then the nooks and other waypoints where there's room.
+fn Leg.within(window: Region, whole: Scene, later: [Region], spared: [Region]) -> Leg {
   // The smallest come first. The cells around each come last, and keep it from being shut in.
+  ahead = parts_in_grid(later, whole.size)
   distinct = Set.of(ahead.filter(each => not each.is_beside(window))).keys()
   nearby = distinct.sorted_by(each => each.cell_count())
   wanted = (nearby + nearby.map(each => each.widened(1))).filter_map(each => part_in(window, each))
-  Leg { window, scene: keep_clear(part, nooks_in(part) + wanted), min_reach: short_leg_reach }
+
+  // A spared waypoint makes no dead end, since the next leg may enter it.
+  nooks = nooks_in(cropped(whole, window))
+  part = cropped(with_walls(whole, spared), window)
+  Leg { window, scene: keep_clear(part, nooks + wanted), min_reach: short_leg_reach }
 }
 
 // Returns the cells of the scene's target that are so shut in that the bolt might have no way on.
@@ -170,6 +199,15 @@ fn part_in(window: Region, region: Region) -> Region? {
 
   Region { low, high } = region.overlap(window)
   Region { low: low.minus(window.low), high: high.minus(window.low) }
+}
+
+// Whether the leg goes from the scene's origin to the waypoint, with its limit on segments, and
+// around its targets.
+pub spec fn Leg.is_for(self, waypoint: Region, scene: Scene) -> Bool {
+  @leads_to(waypoint)
+    and is_moved(scene.origin, @scene.origin, @window.low)
+    and @scene.max_segments == scene.max_segments
+    and every target in scene.targets { @walls_off(target) }
 }
 
 // Whether the leg's one target is all of a region that's in its window.

@@ -23,17 +23,17 @@ fn follow_route(edit tree: Tree, edit passes: List<Size>, scene: Scene, edit rng
     invariant awaits(scene.route, passes, tree.joints)
 
     (start, next) = (tree.tip(), passes.size)
+    (waypoint, later) = (scene.route[next], scene.route[next + 1..])
     rest = rest_of(scene, tree, attractors)
-    leg = Leg.to(scene.route[next], scene.route[next + 1..], rest) else {
-      proof blocked_for_good(scene, tree, rest, scene.route[next])
+    (leg, shoot) = grow_to(waypoint, later, rest, tree.joints[start].offset, edit rng) else {
+      proof blocked_for_good(scene, tree, rest, waypoint)
       return :blocked(next)
     }
 
     spec before = tree
-    shoot = grow_leg(leg, tree.joints[start].offset, edit rng)
     graft(edit tree, shoot.tree, leg.window.low)
     proof leg_misses_targets(scene, before, leg, shoot, tree)
-    proof leg_ends_in_waypoint(scene.route[next], before, leg, shoot, tree)
+    proof leg_ends_in_waypoint(waypoint, before, leg, shoot, tree)
     proof passes_stand(passes, scene.route, before, shoot.tree, leg.window.low, tree)
     if shoot.outcome is :out_of_segments { return :out_of_segments }
     if shoot.outcome is :fizzled { panic("there's a way to the waypoint") }
@@ -88,6 +88,48 @@ fn rest_of(scene: Scene, tree: Tree, attractors: [Attractor]) -> Scene {
     branching: scene.branching,
     max_segments: scene.max_segments.map(limit => u32(limit - tree.tip())),
   }
+}
+
+// Plans and grows the leg to a waypoint, or returns none if there's no way there.
+//
+// A new plan gives a new shape, and approved shots mustn't change. So the first plan stands unless
+// its bolt really enters a waypoint that it has to spare. It may run out of segments before that.
+fn grow_to(
+  waypoint: Region,
+  later: [Region],
+  scene: Scene,
+  offset: Offset,
+  edit rng: Rng,
+) -> (Leg, Growth)? {
+  proved require not waypoint.has(scene.origin)
+
+  claim if result is some((leg, shoot)) {
+    leg.is_for(waypoint, scene)
+      and is_grown_in(leg.scene, shoot)
+      and shoot.tree.joints[0].offset == offset
+  } else {
+    is_cut_off(scene.origin, waypoint, scene.size, scene.obstacles + scene.targets)
+  }
+
+  rng_at_start = rng
+  leg = try Leg.to(waypoint, later, scene)
+  shoot = grow_leg(leg, offset, edit rng)
+
+  // Most legs enter no small waypoint, and can do without `to_spare`'s search of the whole grid.
+  small = small_among(later, waypoint, scene)
+  if not enters_any(small, leg, shoot) { return (leg, shoot) }
+
+  spared = to_spare(small, waypoint, scene)
+  if not enters_any(spared, leg, shoot) { return (leg, shoot) }
+
+  _ = take shoot  // It has a grid of its own, which would add to the memory.
+  rng = rng_at_start
+  detour = Leg.sparing(spared, waypoint, later, scene)
+  (detour, grow_leg(detour, offset, edit rng))
+}
+
+fn enters_any(regions: [Region], leg: Leg, shoot: Growth) -> Bool {
+  shoot.tree.joints.any(joint => regions.any(each => each.has(joint.cell.plus(leg.window.low))))
 }
 
 // Grows a leg in its own scene, from this place in its origin's cell.

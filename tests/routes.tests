@@ -156,6 +156,39 @@ test "it passes a waypoint in a dead end sooner than enter a small later one" {
   expect growth.outcome == :struck(0)
 }
 
+test "a bolt that runs out of segments just short of a small later waypoint keeps its shape" {
+  growth = grow(Scene { ..two_holes(), seed: 1, max_segments: 10 })
+  expect growth.tree.joints[7..].map(joint => joint.cell)
+    == [cell(10, 14, 0), cell(10, 13, 1), cell(10, 12, 1), cell(10, 11, 1)]
+}
+
+// The wall's only doors are two later waypoints. Returns which the first leg goes through.
+fn door_taken(first: Region, second: Region) -> Size? {
+  wall = List.filled_by(21, x => spot(x, 10, 0))
+  scene = Scene {
+    ..sky(),
+    size: GridSize { x: 21, y: 20, z: 1 },
+    origin: cell(2, 19, 0),
+    obstacles: wall.filter(each => each.is_beside(first) and each.is_beside(second)),
+    route: [spot(2, 5, 0), first, second],
+  }
+
+  growth = grow(scene)
+  leg = growth.tree.joints[..growth.passes[0]]
+  [first, second].find_where(door => leg.any(joint => door.has(joint.cell)))
+}
+
+test "of two small waypoints, it spares the one with fewer cells, and then the earlier" {
+  (near, far) = (spot(2, 10, 0), spot(18, 10, 0))
+  expect door_taken(near, far) == 1 and door_taken(far, near) == 1
+  expect door_taken(far.widened(1), near) == 0 and door_taken(near.widened(1), far) == 0
+}
+
+test "only a waypoint's cells in the grid count toward its being small" {
+  (near, far) = (box(cell(-99, 6, -99), cell(2, 14, 99)), box(cell(17, 7, 0), cell(20, 13, 0)))
+  expect door_taken(far, near) == 0
+}
+
 // The plain way to tell whether a way leads from a joint into any of the goals.
 fn has_way(scene: Scene, growth: Growth, from: Size, goals: [Region], walls: [Region]) -> Bool {
   var found: List<Cell> = [growth.tree.joints[from].cell], next = 0

@@ -970,6 +970,14 @@ static void a_long_route_takes_little_time_and_memory() {
   add_wall(shaft, 50, 80, {around(64, 50, 64)});
   for (int32_t i = 0; i < 100; i++) shaft.route.push_back(around(64, 120 - i, 64));
   CHECK(check_curve("down a shaft", shaft).has_struck());
+
+  // Leg after leg has to choose which of the waypoints in the hatches to spare, until they're full.
+  Scene laps = open_sky(128);
+  add_wall(laps, 64, 64, {around(54, 64, 64), around(74, 64, 64)});
+  for (int i = 0; i < 100; i++) {
+    laps.route.push_back(around(std::lround(64 + 10 * std::sin(i * 0.8)), std::lround(64 + 10 * std::cos(i * 0.8)), 64));
+  }
+  CHECK(check_curve("laps through two hatches", laps).passes().size() > 30);
 }
 
 int main() {
