@@ -88,6 +88,13 @@ test "a strong attractor is touched on the way to a waypoint, and only once" {
   expect not growth.tree.joints[growth.passes[0]..].any(joint => lure.region.has(joint.cell))
 }
 
+test "an attractor that's buried, in a target or outside the grid changes nothing" {
+  scene = Scene { ..sky(), obstacles: [spot(19, 12, 1)], seed: u64(each(0..10)) }
+  region = each(spot(19, 12, 1), spot(19, 0, 1), spot(30, 12, 1))
+  lured = Scene { ..scene, attractors: [Attractor { region, strength: 1000.0 }] }
+  expect grow(lured).tree.joints == grow(scene).tree.joints
+}
+
 test "a near waypoint is reached by a long way around" {
   wall = box(cell(1, 17, 0), cell(20, 17, 2))
   scene = Scene { ..sky(), origin: cell(19, 18, 1), route: [spot(19, 16, 1)] }

@@ -461,6 +461,52 @@ static void sparing_a_waypoint_comes_before_avoiding_a_dead_end() {
   });
 }
 
+// How many segments a bolt has, and where the last one ends.
+static std::array<int64_t, 4> ending_of(const Bolt &bolt) {
+  const std::vector<Segment> segments = bolt.frame(two_flashes().cue).segments;
+  return {int64_t(segments.size()), segments.back().to.x, segments.back().to.y, segments.back().to.z};
+}
+
+static void an_attractor_counts_if_one_cell_is_in_reach() {
+  context = "buried attractor";
+  Scene scene = zigzag();
+  scene.seed = 7;
+  scene.obstacles = {{{30, 30, 53}, {34, 34, 57}}};
+  CHECK(ending_of(Bolt(scene, two_flashes(), 8)) == (std::array<int64_t, 4>{378, 21339, 650, 31755}));
+  scene.attractors = {{around(32, 32, 55), 1}};
+  CHECK(ending_of(Bolt(scene, two_flashes(), 8)) == (std::array<int64_t, 4>{378, 21339, 650, 31755}));
+  scene.attractors = {{{{31, 31, 54}, {33, 33, 58}}, 1}};
+  CHECK(ending_of(Bolt(scene, two_flashes(), 8)) == (std::array<int64_t, 4>{343, 20612, 795, 34730}));
+}
+
+static void check_ignored(const char *name, Scene scene, Attractor attractor) {
+  const auto shapes_in = [&] {
+    std::vector<int64_t> all;
+    with_seeds(30, name, scene, [&](const Bolt &, const auto &segments) {
+      for (const Segment &s : segments) all.insert(all.end(), {s.id, s.from.x, s.from.y, s.from.z, s.to.x, s.to.y, s.to.z});
+    });
+    return all;
+  };
+
+  const std::vector<int64_t> without = shapes_in();
+  scene.attractors = {attractor};
+  CHECK(shapes_in() == without);
+}
+
+static void attractors_out_of_reach_are_ignored() {
+  check_ignored("outside the grid", zigzag(), {around(32, 32, 1000), 1});
+  check_ignored("in the ground", zigzag(), {{{31, 0, 54}, {33, 0, 56}}, 1000});
+
+  Scene sealed = zigzag();
+  sealed.obstacles = {{{28, 28, 51}, {28, 36, 59}}, {{36, 28, 51}, {36, 36, 59}}, {{28, 28, 51}, {36, 28, 59}},
+                      {{28, 36, 51}, {36, 36, 59}}, {{28, 28, 51}, {36, 36, 51}}, {{28, 28, 59}, {36, 36, 59}}};
+  check_ignored("sealed in a box", sealed, {around(32, 32, 55), 1});
+
+  Scene raised = zigzag();
+  raised.targets = {{{0, 5, 0}, {63, 5, 63}}};
+  check_ignored("behind a target", raised, {around(32, 2, 55), 1000});
+}
+
 // A smaller hole is a limit that README.md gives.
 static void a_hole_of_three_by_three_has_room_for_three_crossings() {
   Scene scene = open_sky(64);
@@ -963,7 +1009,12 @@ static Bolt check_curve(const char *name, const Scene &scene) {
 }
 
 static void a_long_route_takes_little_time_and_memory() {
-  CHECK(check_curve("spiral", spiral()).has_struck());
+  const Bolt plain = check_curve("spiral", spiral());
+  CHECK(plain.has_struck() && ending_of(plain) == (std::array<int64_t, 4>{873, 91580, 333, 94323}));
+
+  Scene lured = spiral();
+  lured.attractors = {{around(-10, -10, -10), 1e30f}, {around(137, 137, 137), 1e30f}};
+  CHECK(ending_of(check_curve("spiral with attractors outside the grid", lured)) == ending_of(plain));
 
   Scene shaft = open_sky(128);
   shaft.seed = 3;
@@ -991,6 +1042,8 @@ int main() {
   later_waypoints_are_kept_clear();
   a_waypoint_that_it_must_cross_does_not_stop_other_detours();
   sparing_a_waypoint_comes_before_avoiding_a_dead_end();
+  an_attractor_counts_if_one_cell_is_in_reach();
+  attractors_out_of_reach_are_ignored();
   a_hole_of_three_by_three_has_room_for_three_crossings();
   a_route_goes_around_targets();
   a_miss_ends_at_the_last_waypoint_passed();
