@@ -730,6 +730,44 @@ static std::vector<int64_t> numbers_in(const Frame &frame) {
   return all;
 }
 
+static std::vector<int64_t> all_that_shows(const Scene &scene) {
+  const Bolt bolt(scene, two_flashes(), 4);
+  std::vector<int64_t> all = bolt.passes();
+  all.push_back(bolt.outcome().kind);
+  for (int64_t number = bolt.frame_range().first; number <= bolt.frame_range().last; number++) {
+    const std::vector<int64_t> numbers = numbers_in(bolt.frame(number));
+    all.insert(all.end(), numbers.begin(), numbers.end());
+  }
+  return all;
+}
+
+// Specks and plates of obstacle and target shut off parts of the grid, and attractors fall anywhere.
+static void random_attractors_out_of_reach_change_nothing() {
+  int ignored = 0;
+  for (unsigned seed = 0; seed < 1500; seed++) {
+    context = "random attractors " + std::to_string(seed);
+    std::mt19937 random(~seed);
+    const auto below = [&](int limit) { return int32_t(random() % limit); };
+
+    Scene scene = random_doorways(seed);
+    const auto any_box = [&](int width) {
+      const Cell low{below(scene.size.x + 2) - 1, below(scene.origin.y), below(scene.size.z + 1) - 1};
+      return Region{low, {low.x + below(width), low.y, low.z + below(width)}};
+    };
+    for (int count = below(6); count > 0; count--) (below(2) ? scene.obstacles : scene.targets).push_back(any_box(10));
+
+    Scene lured = scene;
+    for (int count = 1 + below(4); count > 0; count--) {
+      lured.attractors.push_back({any_box(3), std::pow(10.f, below(12) - 2.f)});
+      const Attractor added = lured.attractors.back();
+      if (has_way(scene, {}, 0, {added.region}, obstacles_and_targets(scene))) scene.attractors.push_back(added);
+    }
+    ignored += lured.attractors.size() - scene.attractors.size();
+    CHECK(all_that_shows(lured) == all_that_shows(scene));
+  }
+  CHECK(ignored > 1000);
+}
+
 // A frame as it should be with a floor, worked out slowly from the same frame with none.
 static Frame with_floor(const Frame &plain, uint32_t floor) {
   std::map<int64_t, Light> on;
@@ -1049,6 +1087,7 @@ int main() {
   a_miss_ends_at_the_last_waypoint_passed();
   random_routes_are_followed_while_there_is_a_way();
   random_doorways_are_spared();
+  random_attractors_out_of_reach_change_nothing();
   random_floors_match_a_plain_version();
   a_floor_works_with_a_light_for_each_segment();
   approved_shots_are_unchanged();
