@@ -1,8 +1,9 @@
 # Notes
 
 ## Open questions
-1. **Should a detour give way to the rule on time?** For now rule 16 wins, and a route that it keeps sending far out of its way can take more than ten times as long. One that stitches back and forth through a wall whose ten holes are all later waypoints took 35 times as long, since each crossing goes to the last hole.
-2. **Should `max_segments` only ever cut the same bolt short?** It does, but for one case. If the limit stops a leg that's heading into a waypoint that it would have to spare, the bolt stays as it always was, under rule 8. With a higher limit, that whole leg goes another way.
+1. **With no route, should an attractor behind a sloping target be ignored?** If a target's cells only touch at their edges, as in a thin sloping roof, an attractor behind it is out of reach, but still draws the bolt as it comes near. That changes 49 of 100 seeds for the roof in tests/targets.tests. Ignoring it would reshape shots that have no route, against rules 8 and 12, so for now they stay as they are. With a route, it's ignored.
+2. **Should a detour give way to the rule on time?** For now rule 16 wins, and a route that it keeps sending far out of its way can take more than ten times as long. One that stitches back and forth through a wall whose ten holes are all later waypoints took 35 times as long, since each crossing goes to the last hole.
+3. **Should `max_segments` only ever cut the same bolt short?** It does, but for one case. If the limit stops a leg that's heading into a waypoint that it would have to spare, the bolt stays as it always was, under rule 8. With a higher limit, that whole leg goes another way.
 
 ## Rules that must always hold
 1. The bolt is always a tree joined to its origin, in every frame.
@@ -21,6 +22,7 @@
 14. The floor changes nothing but the lights. With none, every frame is as it was before there were floors, and is no slower.
 15. If none of a frame's lights reaches the floor, the brightest stays on, with its own id and position, and takes over from all the others. Of several that are equally bright, it's the one with the lowest id.
 16. On the way to the next waypoint, the bolt enters a small later one only if no way avoids both it and the other small ones that it stays out of. To enter is to end a segment there.
+17. A scene gives the same frames, outcome and passes with an attractor that's out of reach as without it. Question 1 has the one exception.
 
 ## Other rules
 - An obstacle wins where it overlaps a target or an attractor, and a target wins over an attractor. So a solid thing that should be struck needs a target that sticks out of it.
@@ -31,7 +33,8 @@
 - If several targets share the cell where the bolt ends, it has struck the first in the list.
 - An attractor is only touched by a segment that ends in it.
 - When a branch touches an attractor, the other branches stop growing. If that branch then strays or meets a dead end, the bolt sprouts again wherever the field is strongest, though never from before the last waypoint that it passed.
-- An attractor that holds the origin, or that can't be reached, is ignored. One that's weaker than the field around it pushes the bolt away.
+- An attractor is out of reach if no chain of cells that share faces leads from the origin into it, within the grid, without entering an obstacle or a target. That's judged before the bolt grows, and a single cell in reach is enough for it to pull.
+- An attractor that holds the origin is ignored too. One that's weaker than the field around it pushes the bolt away.
 - A target that can't be reached isn't an error. With no target in reach, the bolt misses, and has no return flashes. It visits every attractor that it can, and then fizzles on the cue. If there are none, it stops at its last waypoint. With no route, it then has no segments and gives no light at all.
 - A flash that falls between two frames goes to the earlier one, so a flash on the cue shows in the cue's own frame.
 - Branches glow until the afterglow ends. They may overlap a flash in time, but get none of its light.

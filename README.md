@@ -43,7 +43,7 @@ int main() {
 }
 ```
 - **Space.** You give boxes of cells. Positions come back in thousandths of a cell, for you to move into your world.
-- **Guiding.** A target ends the bolt. An attractor draws it until it's touched, and the bolt goes on from there. Attractors can't force an order, as a route does. The pull depends on distance as well as strength, so a near one may be taken before one that's 100 times as strong, and a weak one may be passed by. One in a dead end may be touched only by a branch, which doesn't flash. One that's many times as far as the nearest target isn't felt, however strong it is. So look at the bolt that you get, and keep the scene and seed that you approve.
+- **Guiding.** A target ends the bolt. An attractor draws it until it's touched, and the bolt goes on from there. Attractors can't force an order, as a route does. The pull depends on distance as well as strength, so a near one may be taken before one that's 100 times as strong, and a weak one may be passed by. One in a dead end may be touched only by a branch, which doesn't flash. One that's many times as far as the nearest target isn't felt, however strong it is. One that's out of reach is ignored, as when it's outside the grid, or buried in or sealed off by obstacles or targets. The exception is a bolt with no route, which still feels one through a thin target whose cells only touch at their edges. So look at the bolt that you get, and keep the scene and seed that you approve.
 - **Targets** may be as thin as one cell. The first segment that meets one, even at an edge or a corner, is the bolt's last, and ends inside a target.
 - **Time.** A frame holds all the light from its start to the next frame's, so even the shortest flash is in one. Ask for frames in any order, from any thread. Changing the timing, the number of lights or the floor never changes the shape.
 - **Stack.** Give a thread that calls the library 128 KB, on top of what your own code needs. That's enough for any scene or route. With too little, a call can crash the program.
@@ -105,7 +105,7 @@ The proofs are about the Stet library, and about calls that return. They stop at
 - That the last segment goes to the cell that it struck, and that the bolt is otherwise as it would have been. Finding that cell is proved, in core/strike.stet: it's the one that the segment ends in, if that's a target's, or else the first that it meets.
 - How a flash is spread along the channel, and how it runs and fades over the frames that it touches. The same goes for the leader's taper and fading.
 - That frames outside `frame_range` are empty, and that a dark segment is only listed if it leads to a lit one.
-- The field, against a plain solver, and how the bolt follows it and the attractors.
+- The field, against a plain solver, and how the bolt follows it and the attractors. On 1,500 random routes, those that are out of reach change nothing.
 - How the segments are grouped for the lights. So it's only tested that the lights are on the part that has grown, stay put, and light a distant point much as the segments do.
 - How much memory and stack growing takes.
 - That known scenes and seeds still give the shapes and the light that they always have. tests/approved.tests has 31 small bolts, and the C++ tests have five larger ones.

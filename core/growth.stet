@@ -3,7 +3,7 @@
 part route, route_proofs
 
 import random { Rng }
-import ./distances { is_cut_off }
+import ./distances { Distances, is_cut_off }
 import ./leader { Leader, choose_step }
 import ./leg { Leg, is_moved, small_among, to_spare }
 import ./problem { Problem }

@@ -15,7 +15,7 @@ fn follow_route(edit tree: Tree, edit passes: List<Size>, scene: Scene, edit rng
   claim if result is :blocked(at) { has_no_way(scene, tree.joints, scene.route[at]) }
   claim identical(tree.space, old tree.space) and tree.joints[0] == (old tree.joints)[0]
 
-  var attractors = scene.attractors
+  var attractors = attractors_in_reach(scene)
   pass_waypoints(edit passes, scene.route, tree)
   while passes.size < scene.route.size {
     invariant is_true_of(:fizzled, tree, scene)
@@ -50,6 +50,15 @@ fn follow_route(edit tree: Tree, edit passes: List<Size>, scene: Scene, edit rng
   proof last_leg_is_true(scene, before, leg, shoot, tree)
   proof passes_stand(passes, scene.route, before, shoot.tree, leg.window.low, tree)
   shoot.outcome
+}
+
+// Returns the attractors that have a cell which a way from the origin leads into. The others have
+// to go before any leg is planned, since even one that can't pull would widen a leg's window.
+fn attractors_in_reach(scene: Scene) -> List<Attractor> {
+  if scene.attractors.is_empty() { return [] }
+
+  distances = Distances.new(Space.new(scene.size, scene.obstacles + scene.targets), scene.origin)
+  scene.attractors.filter(each => distances.to(each.region) is not none)
 }
 
 // Lets the tree's tip pass the next waypoint if it's inside it, and the one after that, and so on.
