@@ -1069,22 +1069,25 @@ static void a_long_route_takes_little_time_and_memory() {
   CHECK(check_curve("laps through two hatches", laps).passes().size() > 30);
 }
 
-int main() {
-  random_scenes_keep_the_rules();
-  a_large_grid_keeps_the_rules();
-  thin_targets_stop_the_bolt();
-  a_roof_and_a_wire_stop_every_bolt();
+static void run_seed_tests() {
   the_zigzag_is_still_lightning();
   short_legs_fork_as_the_branching_says();
   a_route_may_double_back();
   later_waypoints_are_kept_clear();
   a_waypoint_that_it_must_cross_does_not_stop_other_detours();
   sparing_a_waypoint_comes_before_avoiding_a_dead_end();
-  an_attractor_counts_if_one_cell_is_in_reach();
   attractors_out_of_reach_are_ignored();
   a_hole_of_three_by_three_has_room_for_three_crossings();
   a_route_goes_around_targets();
   a_miss_ends_at_the_last_waypoint_passed();
+}
+
+static void run_other_tests() {
+  random_scenes_keep_the_rules();
+  a_large_grid_keeps_the_rules();
+  thin_targets_stop_the_bolt();
+  a_roof_and_a_wire_stop_every_bolt();
+  an_attractor_counts_if_one_cell_is_in_reach();
   random_routes_are_followed_while_there_is_a_way();
   random_doorways_are_spared();
   random_attractors_out_of_reach_change_nothing();
@@ -1097,5 +1100,14 @@ int main() {
   memory_depends_on_the_grid();
   an_attractor_takes_no_more_memory();
   a_long_route_takes_little_time_and_memory();
+}
+
+// Together they take over a minute, so each half has its own script.
+int main(int count, char **arguments) {
+  if (count > 1 && std::string(arguments[1]) == "seeds") {
+    run_seed_tests();
+  } else {
+    run_other_tests();
+  }
   std::puts("The C++ tests passed.");
 }
