@@ -68,7 +68,7 @@ for (int64_t id : bolt.passes()) std::cout << "A spark goes at the end of segmen
 - **Being blocked.** The bolt can't go through a cell that it's already in. If there's no way to the next waypoint, it stops at once and misses. If it has passed them all and has no way to a target, it fizzles.
 - **Later waypoints.** The bolt takes any detour to stay out of a small one. That's a box with at most 27 cells in the grid, which neither overlaps the next waypoint nor holds the cell that the bolt sets out from. If it can't avoid them all, it spares the one with the fewest cells, and then the earliest. It keeps clear of the others where it has room.
 - **It can wall itself in.** Even so, in a tunnel or a flat grid it may still cut itself off, and another seed may do better. It can also plug a small opening that it has to go through again. A route that went three times through a hole of 2 × 2 cells in a wall was blocked for 49 of 100 seeds. The cure is a wider opening: with 3 × 3, all of them struck. A waypoint that the route comes back to needs a free cell for each visit.
-- **Time and memory.** A route takes about 16 bytes for each cell. Its time depends on how far apart the waypoints are. A curve of 100 takes at most ten times as long as the slower of two bolts with no route: the same scene's, and one from the top of the empty grid to the ground. On 128³, a spiral takes less time than that bolt, but 100 waypoints that are scattered all over the grid take 40 times as long. So can a route whose small waypoints force one long detour after another.
+- **Time and memory.** A route takes about 16 bytes for each cell, or more if many large waypoints overlap. Its time depends on how far apart the waypoints are. A curve of 100 takes at most ten times as long as the slower of two bolts with no route: the same scene's, and one from the top of the empty grid to the ground. On 128³, a spiral takes less time than that bolt, but 100 waypoints that are scattered all over the grid take 40 times as long. So can a route whose small waypoints force one long detour after another.
 
 ## Give it a floor
 Every light costs a shadow pass, however dim it is. To switch off the dim ones, put a floor in braces with the number of lights. It's in the unit of brightness, and is 0 if you give none.
