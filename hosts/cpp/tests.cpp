@@ -6,7 +6,6 @@
 #include <climits>
 #include <cmath>
 #include <cstdio>
-#include <cstdlib>
 #include <ctime>
 #include <future>
 #include <map>
@@ -14,44 +13,12 @@
 #include <set>
 #include <thread>
 
-#include "lightning.hpp"
-
-using namespace lightning;
-
-static std::string context;
-
-#define CHECK(condition)                                                             \
-  do {                                                                               \
-    if (!(condition)) {                                                              \
-      std::fprintf(stderr, "line %d, %s: %s\n", __LINE__, context.c_str(), #condition); \
-      std::exit(1);                                                                  \
-    }                                                                                \
-  } while (0)
-
-template <class T> static std::array<int64_t, 3> xyz(T value) { return {value.x, value.y, value.z}; }
-
-// Clips a line to the region's slab on each axis in turn, and sees whether anything is left.
-static bool touches(Point from, Point to, Region region) {
-  double enter = 0, leave = 1;
-  for (int axis = 0; axis < 3; axis++) {
-    const double start = xyz(from)[axis], step = xyz(to)[axis] - start;
-    const double low = xyz(region.low)[axis] * units_per_cell;
-    const double high = (xyz(region.high)[axis] + 1) * units_per_cell;
-    if (step == 0) {
-      if (start < low || start > high) return false;
-      continue;
-    }
-    const double a = (low - start) / step, b = (high - start) / step;
-    enter = std::max(enter, std::min(a, b));
-    leave = std::min(leave, std::max(a, b));
-  }
-  return enter <= leave;
-}
+#include "tests/support/check.hpp"
+#include "tests/support/geometry.hpp"
 
 // Checks the rules in every frame of a bolt, and over its whole life.
 static void check_bolt(const Scene &scene, const Timing &timing, uint32_t max_lights, const Bolt &bolt) {
-  const auto middle = [](int64_t cell) { return cell * units_per_cell + units_per_cell / 2; };
-  const Point origin{middle(scene.origin.x), middle(scene.origin.y), middle(scene.origin.z)};
+  const Point origin = middle_of(scene.origin);
   std::map<int64_t, Segment> flashed;
   int64_t all_glow = 0, all_flash = 0;
 
@@ -75,7 +42,7 @@ static void check_bolt(const Scene &scene, const Timing &timing, uint32_t max_li
     CHECK(frame.lights.size() <= max_lights);
     for (const Light &light : frame.lights) {
       CHECK(light.id < max_lights && light.brightness > 0);
-      for (Region obstacle : scene.obstacles) CHECK(!touches(light.position, light.position, obstacle));
+      CHECK(!is_in_any(light.position, scene.obstacles));
       from_lights += light.brightness;
     }
     CHECK(from_lights == frame.brightness && from_segments == frame.brightness);
@@ -92,7 +59,7 @@ static void check_bolt(const Scene &scene, const Timing &timing, uint32_t max_li
     CHECK(xyz(segment.from) == xyz(end));
     end = segment.to;
   }
-  CHECK(touches(end, end, scene.targets.at(bolt.outcome().struck)));
+  CHECK(is_in(end, scene.targets.at(bolt.outcome().struck)));
 
   for (const Flash &flash : timing.flashes) all_flash -= flash.brightness;
   CHECK(all_flash == 0 && all_glow == timing.leader_brightness);
@@ -112,9 +79,7 @@ static void check_staging(const Scene &scene, const Timing &timing, const Bolt &
 
   const auto reaches_target = [&](const Frame &frame) {
     for (const Segment &segment : frame.segments) {
-      for (Region target : scene.targets) {
-        if (touches(segment.to, segment.to, target)) return true;
-      }
+      if (is_in_any(segment.to, scene.targets)) return true;
     }
     return false;
   };
@@ -151,10 +116,7 @@ static void check_targets(const Scene &scene, const Timing &timing, const Bolt &
 static void check_route(const Scene &scene, const Timing &timing, const Bolt &bolt) {
   const std::vector<Segment> segments = bolt.frame(timing.cue).segments;
   const std::vector<int64_t> passes = bolt.passes();
-  const auto end_of = [&](int64_t id) {
-    const auto middle = [](int64_t cell) { return cell * units_per_cell + units_per_cell / 2; };
-    return id > 0 ? segments.at(id - 1).to : Point{middle(scene.origin.x), middle(scene.origin.y), middle(scene.origin.z)};
-  };
+  const auto end_of = [&](int64_t id) { return id > 0 ? segments.at(id - 1).to : middle_of(scene.origin); };
 
   size_t next = 0;
   for (int64_t id = 0; id <= int64_t(segments.size()); id++) {
@@ -162,7 +124,7 @@ static void check_route(const Scene &scene, const Timing &timing, const Bolt &bo
       const auto parent = segments[id - 1].parent;
       CHECK((parent.is_some ? segments[parent.value].id : 0) >= passes[next - 1]);
     }
-    while (next < scene.route.size() && touches(end_of(id), end_of(id), scene.route[next])) {
+    while (next < scene.route.size() && is_in(end_of(id), scene.route[next])) {
       CHECK(next < passes.size() && passes[next++] == id);
     }
   }
@@ -185,8 +147,6 @@ static Scene open_sky(uint16_t side) {
   scene.targets = {{{0, 0, 0}, {side, 0, side}}};
   return scene;
 }
-
-static Region around(int32_t x, int32_t y, int32_t z) { return {{x - 1, y - 1, z - 1}, {x + 1, y + 1, z + 1}}; }
 
 // Fills the layers from `low` to `high` with obstacles, but for holes that go straight through.
 static void add_wall(Scene &scene, int32_t low, int32_t high, const std::vector<Region> &holes) {
@@ -227,12 +187,10 @@ static void random_scenes_keep_the_rules() {
 
     // Calls `add` with up to `count` boxes, none of which has the origin.
     const auto scatter = [&](int count, int width, auto add) {
-      const Point origin{scene.origin.x * units_per_cell + 1, scene.origin.y * units_per_cell + 1,
-                         scene.origin.z * units_per_cell + 1};
       while (count-- > 0) {
         const Cell low = any_cell();
         const Region box{low, {low.x + below(width), low.y + below(width), low.z + below(width)}};
-        if (!touches(origin, origin, box)) add(box);
+        if (!is_in(scene.origin, box)) add(box);
       }
     };
     scatter(below(300), 1 + below(4), [&](Region box) { scene.obstacles.push_back(box); });
@@ -369,7 +327,7 @@ static void the_zigzag_is_still_lightning() {
   with_seeds(30, "lured zigzag", lured, [&](const Bolt &bolt, const auto &segments) {
     CHECK(bolt.has_struck());
     CHECK(std::any_of(segments.begin(), segments.end(),
-                      [](const Segment &s) { return touches(s.to, s.to, around(55, 60, 55)); }));
+                      [](const Segment &s) { return is_in(s.to, around(55, 60, 55)); }));
   });
 }
 
@@ -408,12 +366,12 @@ static void a_route_may_double_back() {
 static void later_waypoints_are_kept_clear() {
   Scene scene = open_sky(64);
   scene.branching = 1;
-  scene.route = {{{32, 20, 32}, {32, 20, 32}}, {{32, 30, 32}, {32, 30, 32}}};
+  scene.route = {spot(32, 20, 32), spot(32, 30, 32)};
   with_seeds(30, "one cell on the way", scene, [](const Bolt &bolt, const auto &) { CHECK(bolt.has_struck()); });
 
   scene = open_sky(24);
   scene.branching = 1;
-  for (int32_t y = 3; y < 20; y += 2) scene.route.push_back({{12, y, 12}, {12, y, 12}});
+  for (int32_t y = 3; y < 20; y += 2) scene.route.push_back(spot(12, y, 12));
   with_seeds(30, "back up a ladder", scene, [](const Bolt &bolt, const auto &) { CHECK(bolt.has_struck()); });
 }
 
@@ -428,12 +386,12 @@ static Scene hatch_and_hole(Region hole, bool has_window) {
 }
 
 static void a_waypoint_that_it_must_cross_does_not_stop_other_detours() {
-  const Region pinhole{{32, 40, 32}, {32, 40, 32}};
+  const Region pinhole = spot(32, 40, 32);
   for (Region hole : {pinhole, around(32, 40, 32)}) {
     with_seeds(100, "hatch and window", hatch_and_hole(hole, true), [&](const Bolt &bolt, const auto &segments) {
       CHECK(bolt.has_struck());
       CHECK(std::none_of(segments.begin(), segments.begin() + bolt.passes()[0],
-                         [&](const Segment &s) { return touches(s.to, s.to, hole); }));
+                         [&](const Segment &s) { return is_in(s.to, hole); }));
     });
   }
 
@@ -449,7 +407,7 @@ static void a_waypoint_that_it_must_cross_does_not_stop_other_detours() {
 }
 
 static void sparing_a_waypoint_comes_before_avoiding_a_dead_end() {
-  const Region first{{20, 40, 32}, {20, 40, 32}}, second{{26, 40, 32}, {26, 40, 32}};
+  const Region first = spot(20, 40, 32), second = spot(26, 40, 32);
   Scene scene = open_sky(64);
   add_wall(scene, 40, 40, {first, second});
   scene.targets = {around(55, 50, 32)};
@@ -457,7 +415,7 @@ static void sparing_a_waypoint_comes_before_avoiding_a_dead_end() {
   with_seeds(100, "two holes", scene, [&](const Bolt &bolt, const auto &segments) {
     CHECK(bolt.has_struck());
     const Point passed = segments[bolt.passes()[0] - 1].to;
-    CHECK(touches(passed, passed, first));
+    CHECK(is_in(passed, first));
   });
 }
 
@@ -548,25 +506,16 @@ static void a_miss_ends_at_the_last_waypoint_passed() {
 // Whether a way leads into any of the goals from the end of the segment with this id, as things were then.
 static bool has_way(const Scene &scene, const std::vector<Segment> &segments, int64_t id, const std::vector<Region> &goals,
                     const std::vector<Region> &walls) {
-  using Place = std::array<int64_t, 3>;
-  const auto is_in = [](const std::vector<Region> &regions, Place at) {
-    const Point inside{at[0] * units_per_cell + 1, at[1] * units_per_cell + 1, at[2] * units_per_cell + 1};
-    return std::any_of(regions.begin(), regions.end(), [&](Region each) { return touches(inside, inside, each); });
-  };
+  std::vector<Cell> found{scene.origin};
+  std::set<std::array<int64_t, 3>> seen{xyz(scene.origin)};
+  for (int64_t at = 0; at < id; at++) seen.insert(xyz(found[0] = cell_of(segments[at].to)));
 
-  std::vector<Place> found{xyz(scene.origin)};
-  std::set<Place> seen{found[0]};
-  for (int64_t at = 0; at < id; at++) {
-    const Point end = segments[at].to;
-    seen.insert(found[0] = {end.x / units_per_cell, end.y / units_per_cell, end.z / units_per_cell});
-  }
-
+  const Region grid{{0, 0, 0}, {scene.size.x - 1, scene.size.y - 1, scene.size.z - 1}};
   for (size_t next = 0; next < found.size(); next++) {
-    if (is_in(goals, found[next])) return true;
-    for (int face = 0; face < 6; face++) {
-      Place to = found[next];
-      const int64_t moved = to[face / 2] += face % 2 ? 1 : -1;
-      if (0 <= moved && moved < xyz(scene.size)[face / 2] && seen.insert(to).second && !is_in(walls, to)) found.push_back(to);
+    if (is_in_any(found[next], goals)) return true;
+    const auto [x, y, z] = found[next];
+    for (Cell to : {Cell{x - 1, y, z}, {x + 1, y, z}, {x, y - 1, z}, {x, y + 1, z}, {x, y, z - 1}, {x, y, z + 1}}) {
+      if (is_in(to, grid) && seen.insert(xyz(to)).second && !is_in_any(to, walls)) found.push_back(to);
     }
   }
   return false;
@@ -602,7 +551,7 @@ static int check_sparing(const Scene &scene, const std::vector<Segment> &segment
     std::set<std::pair<int64_t, size_t>> small;
     for (size_t at = next + 1; at < scene.route.size(); at++) {
       const Region later = scene.route[at];
-      if (cells_in(later) <= 27 && cells_in_both(scene, later, scene.route[next]) == 0 && !touches(start, start, later)) {
+      if (cells_in(later) <= 27 && cells_in_both(scene, later, scene.route[next]) == 0 && !is_in(start, later)) {
         small.insert({cells_in(later), at});
       }
     }
@@ -610,7 +559,7 @@ static int check_sparing(const Scene &scene, const std::vector<Segment> &segment
     std::vector<Region> walls = obstacles_and_targets(scene);
     for (const auto &[cells, at] : small) {
       walls.push_back(scene.route[at]);
-      const auto enters = [&](const Segment &s) { return touches(s.to, s.to, walls.back()); };
+      const auto enters = [&](const Segment &s) { return is_in(s.to, walls.back()); };
       if (std::none_of(segments.begin() + from, segments.begin() + to, enters)) continue;
 
       CHECK(!has_way(scene, segments, from, {scene.route[next]}, walls));
@@ -682,12 +631,10 @@ static void random_routes_are_followed_while_there_is_a_way() {
                     {at.x + below(width), at.y + below(width), at.z + below(width)}};
     };
     scene.origin = any_cell();
-    const Point origin{scene.origin.x * units_per_cell + 1, scene.origin.y * units_per_cell + 1,
-                       scene.origin.z * units_per_cell + 1};
     for (auto [boxes, count] : {std::pair{&scene.obstacles, below(40)}, std::pair{&scene.targets, below(6)}}) {
       while (count-- > 0) {
         const Region box = any_box(1 + below(2));
-        if (!touches(origin, origin, box)) boxes->push_back(box);
+        if (!is_in(scene.origin, box)) boxes->push_back(box);
       }
     }
     for (int count = below(4); count > 0; count--) scene.attractors.push_back({any_box(2), std::pow(10.f, below(61) - 30.f)});
@@ -966,7 +913,7 @@ static void errors_are_exceptions() {
   const Bolt earlier(open_sky(8), two_flashes(), 4);
 
   Scene buried = open_sky(8);
-  buried.obstacles = {{{0, 1, 0}, {0, 1, 0}}, {buried.origin, buried.origin}};
+  buried.obstacles = {spot(0, 1, 0), {buried.origin, buried.origin}};
   CHECK(error_from<Refused>(buried) == "the origin is in obstacle 1");
   CHECK(error_from<Refused>(Scene{}) == "the origin is outside the grid");
   Scene inverted = zigzag();
