@@ -9,12 +9,11 @@
 #include <ctime>
 #include <future>
 #include <map>
-#include <random>
 #include <set>
 #include <thread>
 
 #include "tests/support/check.hpp"
-#include "tests/support/geometry.hpp"
+#include "tests/support/dice.hpp"
 
 // Checks the rules in every frame of a bolt, and over its whole life.
 static void check_bolt(const Scene &scene, const Timing &timing, uint32_t max_lights, const Bolt &bolt) {
@@ -177,33 +176,30 @@ static void random_scenes_keep_the_rules() {
   int struck = 0, missed = 0;
   for (unsigned seed = 0; seed < 2000; seed++) {
     context = "random scene " + std::to_string(seed);
-    std::mt19937 random(seed);
-    const auto below = [&](int limit) { return int32_t(random() % limit); };
+    Dice dice(seed);
 
     Scene scene;
-    scene.size = {uint16_t(1 + below(24)), uint16_t(1 + below(24)), uint16_t(1 + below(12))};
-    const auto any_cell = [&] { return Cell{below(scene.size.x), below(scene.size.y), below(scene.size.z)}; };
-    scene.origin = any_cell();
+    scene.size = {uint16_t(1 + dice.below(24)), uint16_t(1 + dice.below(24)), uint16_t(1 + dice.below(12))};
+    scene.origin = dice.cell_in(scene.size);
 
     // Calls `add` with up to `count` boxes, none of which has the origin.
     const auto scatter = [&](int count, int width, auto add) {
       while (count-- > 0) {
-        const Cell low = any_cell();
-        const Region box{low, {low.x + below(width), low.y + below(width), low.z + below(width)}};
+        const Region box = dice.box_from(dice.cell_in(scene.size), width);
         if (!is_in(scene.origin, box)) add(box);
       }
     };
-    scatter(below(300), 1 + below(4), [&](Region box) { scene.obstacles.push_back(box); });
-    scatter(below(4), 3, [&](Region box) { scene.targets.push_back(box); });
-    scatter(below(4), 3, [&](Region box) { scene.attractors.push_back({box, std::pow(10.f, below(61) - 30.f)}); });
-    scene.branching = below(11) / 10.f;
+    scatter(dice.below(300), 1 + dice.below(4), [&](Region box) { scene.obstacles.push_back(box); });
+    scatter(dice.below(4), 3, [&](Region box) { scene.targets.push_back(box); });
+    scatter(dice.below(4), 3, [&](Region box) { scene.attractors.push_back({box, dice.power_of_ten(-30, 30)}); });
+    scene.branching = dice.branching();
     scene.seed = seed;
-    if (below(5) == 0) scene.max_segments = below(40);
+    if (dice.below(5) == 0) scene.max_segments = dice.below(40);
 
     Timing timing = two_flashes();
-    timing.rate = {uint32_t(1000 + below(60'000)), 1001};
-    timing.travel_time = below(200'000);
-    const uint32_t max_lights = 1 + below(20);
+    timing.rate = {uint32_t(1000 + dice.below(60'000)), 1001};
+    timing.travel_time = dice.below(200'000);
+    const uint32_t max_lights = 1 + dice.below(20);
 
     const Bolt bolt(scene, timing, max_lights);
     check_bolt(scene, timing, max_lights, bolt);
@@ -230,23 +226,22 @@ static void a_large_grid_keeps_the_rules() {
 static void thin_targets_stop_the_bolt() {
   for (unsigned seed = 0; seed < 1000; seed++) {
     context = "thin targets " + std::to_string(seed);
-    std::mt19937 random(seed);
-    const auto below = [&](int limit) { return int32_t(random() % limit); };
+    Dice dice(seed);
 
     Scene scene;
-    scene.size = {12, 12, uint16_t(1 + below(8))};
-    scene.origin = {below(12), 11, below(scene.size.z)};
+    scene.size = {12, 12, uint16_t(1 + dice.below(8))};
+    scene.origin = {dice.below(12), 11, dice.below(scene.size.z)};
     const auto thin_box = [&] {
-      const auto extra = [&] { return below(3) == 0 ? below(6) : 0; };
-      const Cell low{below(12), below(10), below(scene.size.z)};
+      const auto extra = [&] { return dice.below(3) == 0 ? dice.below(6) : 0; };
+      const Cell low{dice.below(12), dice.below(10), dice.below(scene.size.z)};
       return Region{low, {low.x + extra(), low.y, low.z + extra()}};
     };
-    for (int count = 1 + below(30); count > 0; count--) scene.targets.push_back(thin_box());
-    for (int count = below(10); count > 0; count--) scene.obstacles.push_back(thin_box());
-    scene.attractors = {{{{0, 0, 0}, {below(12), 0, 7}}, std::pow(10.f, float(below(12)))}};
-    scene.branching = below(11) / 10.f;
+    for (int count = 1 + dice.below(30); count > 0; count--) scene.targets.push_back(thin_box());
+    for (int count = dice.below(10); count > 0; count--) scene.obstacles.push_back(thin_box());
+    scene.attractors = {{{{0, 0, 0}, {dice.below(12), 0, 7}}, dice.power_of_ten(0, 11)}};
+    scene.branching = dice.branching();
     scene.seed = seed;
-    if (below(5) == 0) scene.max_segments = below(20);
+    if (dice.below(5) == 0) scene.max_segments = dice.below(20);
 
     const Bolt bolt(scene, two_flashes(), 4);
     check_targets(scene, two_flashes(), bolt);
@@ -572,33 +567,30 @@ static int check_sparing(const Scene &scene, const std::vector<Segment> &segment
 
 // Walls with a few holes, and a route that often has a waypoint in one.
 static Scene random_doorways(unsigned seed) {
-  std::mt19937 random(seed);
-  const auto below = [&](int limit) { return int32_t(random() % limit); };
+  Dice dice(seed);
 
   Scene scene;
-  scene.size = {uint16_t(4 + below(20)), uint16_t(8 + below(8)), uint16_t(1 + below(5))};
-  const auto box_at = [&](int32_t y, int width) {
-    const Cell at{below(scene.size.x), y, below(scene.size.z)};
-    return Region{{at.x - below(width), at.y - below(width), at.z - below(width)},
-                  {at.x + below(width), at.y + below(width), at.z + below(width)}};
+  scene.size = {uint16_t(4 + dice.below(20)), uint16_t(8 + dice.below(8)), uint16_t(1 + dice.below(5))};
+  const auto box_at = [&](int32_t y, int reach) {
+    return dice.box_around({dice.below(scene.size.x), y, dice.below(scene.size.z)}, reach);
   };
   scene.origin = box_at(scene.size.y - 1, 1).low;
   scene.targets = {box_at(0, 2)};
 
   std::vector<Region> doors;
-  for (int32_t y = 2; y < scene.origin.y; y += 2 + below(5)) {
+  for (int32_t y = 2; y < scene.origin.y; y += 2 + dice.below(5)) {
     std::vector<Region> holes;
-    for (int count = 1 + below(4); count > 0; count--) holes.push_back(box_at(y, 1 + below(2)));
+    for (int count = 1 + dice.below(4); count > 0; count--) holes.push_back(box_at(y, 1 + dice.below(2)));
     add_wall(scene, y, y, holes);
     doors.insert(doors.end(), holes.begin(), holes.end());
   }
-  for (int count = 2 + below(8); count > 0; count--) {
-    const int32_t y = below(scene.size.y);
-    scene.route.push_back(below(2) == 0 ? doors[below(doors.size())] : box_at(y, 1 + below(3)));
+  for (int count = 2 + dice.below(8); count > 0; count--) {
+    const int32_t y = dice.below(scene.size.y);
+    scene.route.push_back(dice.below(2) == 0 ? doors[dice.below(doors.size())] : box_at(y, 1 + dice.below(3)));
   }
-  scene.branching = below(11) / 10.f;
+  scene.branching = dice.branching();
   scene.seed = seed;
-  if (below(5) == 0) scene.max_segments = below(40);
+  if (dice.below(5) == 0) scene.max_segments = dice.below(40);
   return scene;
 }
 
@@ -619,29 +611,28 @@ static void random_routes_are_followed_while_there_is_a_way() {
   std::map<int, int> outcomes;
   for (unsigned seed = 0; seed < 1500; seed++) {
     context = "random route " + std::to_string(seed);
-    std::mt19937 random(seed);
-    const auto below = [&](int limit) { return int32_t(random() % limit); };
+    Dice dice(seed);
 
     Scene scene;
-    scene.size = {uint16_t(1 + below(24)), uint16_t(1 + below(24)), uint16_t(1 + below(8))};
-    const auto any_cell = [&] { return Cell{below(scene.size.x), below(scene.size.y), below(scene.size.z)}; };
-    const auto any_box = [&](int width) {
-      const Cell at = any_cell();
-      return Region{{at.x - below(width), at.y - below(width), at.z - below(width)},
-                    {at.x + below(width), at.y + below(width), at.z + below(width)}};
-    };
-    scene.origin = any_cell();
-    for (auto [boxes, count] : {std::pair{&scene.obstacles, below(40)}, std::pair{&scene.targets, below(6)}}) {
+    scene.size = {uint16_t(1 + dice.below(24)), uint16_t(1 + dice.below(24)), uint16_t(1 + dice.below(8))};
+    scene.origin = dice.cell_in(scene.size);
+    for (auto [boxes, count] : {std::pair{&scene.obstacles, dice.below(40)}, std::pair{&scene.targets, dice.below(6)}}) {
       while (count-- > 0) {
-        const Region box = any_box(1 + below(2));
+        const int reach = 1 + dice.below(2);
+        const Region box = dice.box_around(dice.cell_in(scene.size), reach);
         if (!is_in(scene.origin, box)) boxes->push_back(box);
       }
     }
-    for (int count = below(4); count > 0; count--) scene.attractors.push_back({any_box(2), std::pow(10.f, below(61) - 30.f)});
-    for (int count = 1 + below(8); count > 0; count--) scene.route.push_back(any_box(1 + below(4)));
-    scene.branching = below(11) / 10.f;
+    for (int count = dice.below(4); count > 0; count--) {
+      scene.attractors.push_back({dice.box_around(dice.cell_in(scene.size), 2), dice.power_of_ten(-30, 30)});
+    }
+    for (int count = 1 + dice.below(8); count > 0; count--) {
+      const int reach = 1 + dice.below(4);
+      scene.route.push_back(dice.box_around(dice.cell_in(scene.size), reach));
+    }
+    scene.branching = dice.branching();
     scene.seed = seed;
-    if (below(5) == 0) scene.max_segments = below(40);
+    if (dice.below(5) == 0) scene.max_segments = dice.below(40);
 
     Timing timing = two_flashes();
     timing.leader_brightness = 1'000'000'000;
@@ -693,19 +684,20 @@ static void random_attractors_out_of_reach_change_nothing() {
   int ignored = 0;
   for (unsigned seed = 0; seed < 1500; seed++) {
     context = "random attractors " + std::to_string(seed);
-    std::mt19937 random(~seed);
-    const auto below = [&](int limit) { return int32_t(random() % limit); };
+    Dice dice(~seed);
 
     Scene scene = random_doorways(seed);
-    const auto any_box = [&](int width) {
-      const Cell low{below(scene.size.x + 2) - 1, below(scene.origin.y), below(scene.size.z + 1) - 1};
-      return Region{low, {low.x + below(width), low.y, low.z + below(width)}};
+    const auto plate = [&](int width) {
+      const Cell low{dice.below(scene.size.x + 2) - 1, dice.below(scene.origin.y), dice.below(scene.size.z + 1) - 1};
+      return Region{low, {low.x + dice.below(width), low.y, low.z + dice.below(width)}};
     };
-    for (int count = below(6); count > 0; count--) (below(2) ? scene.obstacles : scene.targets).push_back(any_box(10));
+    for (int count = dice.below(6); count > 0; count--) {
+      (dice.below(2) ? scene.obstacles : scene.targets).push_back(plate(10));
+    }
 
     Scene lured = scene;
-    for (int count = 1 + below(4); count > 0; count--) {
-      lured.attractors.push_back({any_box(3), std::pow(10.f, below(12) - 2.f)});
+    for (int count = 1 + dice.below(4); count > 0; count--) {
+      lured.attractors.push_back({plate(3), dice.power_of_ten(-2, 9)});
       const Attractor added = lured.attractors.back();
       if (has_way(scene, {}, 0, {added.region}, obstacles_and_targets(scene))) scene.attractors.push_back(added);
     }
@@ -762,27 +754,28 @@ static void random_floors_match_a_plain_version() {
   int struck = 0, missed = 0;
   for (unsigned seed = 0; seed < 500; seed++) {
     context = "random floor " + std::to_string(seed);
-    std::mt19937 random(seed);
-    const auto below = [&](int limit) { return int32_t(random() % limit); };
+    Dice dice(seed);
 
-    const uint16_t side = 6 + below(14);
+    const uint16_t side = 6 + dice.below(14);
     Scene scene = open_sky(side);
-    scene.obstacles = {around(below(side), 2, below(side))};
-    for (int count = below(3); count > 0; count--) scene.route.push_back(around(below(side), below(side), below(side)));
-    scene.branching = below(11) / 10.f;
+    scene.obstacles = {around(dice.below(side), 2, dice.below(side))};
+    for (int count = dice.below(3); count > 0; count--) {
+      scene.route.push_back(around(dice.below(side), dice.below(side), dice.below(side)));
+    }
+    scene.branching = dice.branching();
     scene.seed = seed;
-    if (below(3) == 0) scene.max_segments = 1 + below(20);
+    if (dice.below(3) == 0) scene.max_segments = 1 + dice.below(20);
 
     Timing timing = two_flashes();
-    if (below(3) == 0) timing.leader_brightness = 100;
-    const uint32_t max_lights = 1 + below(30);
+    if (dice.below(3) == 0) timing.leader_brightness = 100;
+    const uint32_t max_lights = 1 + dice.below(30);
     const Bolt plain(scene, timing, max_lights);
     (plain.has_struck() ? struck : missed)++;
 
-    std::vector<uint32_t> floors{0, uint32_t(1) << below(22), UINT32_MAX};
-    const std::vector<Light> lights = plain.frame(timing.cue - below(3)).lights;
+    std::vector<uint32_t> floors{0, uint32_t(1) << dice.below(22), UINT32_MAX};
+    const std::vector<Light> lights = plain.frame(timing.cue - dice.below(3)).lights;
     if (!lights.empty()) {
-      const uint32_t brightness = lights[below(lights.size())].brightness;
+      const uint32_t brightness = lights[dice.below(lights.size())].brightness;
       floors.insert(floors.end(), {brightness, brightness + 1});
     }
     for (uint32_t floor : floors) check_floor(scene, timing, {max_lights, floor}, plain);
@@ -870,9 +863,9 @@ static void threads_get_the_same_frames_in_any_order() {
     threads.emplace_back([&, seed] {
       Bolt grown(open_sky(24), two_flashes(), 6);
       const Bolt twin = std::move(grown);
-      std::mt19937 random(seed);
+      Dice dice(seed);
       for (int round = 0; round < 300; round++) {
-        const size_t at = random() % expected.size();
+        const size_t at = dice.below(expected.size());
         CHECK(numbers_in(shared.frame(range.first + at)) == expected[at]);
         CHECK(numbers_in(twin.frame(range.first + at)) == expected[at]);
       }
@@ -936,24 +929,20 @@ static void an_attractor_takes_no_more_memory() {
 static void memory_depends_on_the_grid() {
   for (unsigned seed = 0; seed < 40; seed++) {
     context = "memory for random scene " + std::to_string(seed);
-    std::mt19937 random(seed);
-    const auto below = [&](int limit) { return int32_t(random() % limit); };
+    Dice dice(seed);
 
-    const bool is_flat = below(3) == 0;
-    const auto side = [&] { return uint16_t(is_flat ? 200 + below(100) : 40 + below(30)); };
+    const bool is_flat = dice.below(3) == 0;
+    const auto side = [&] { return uint16_t(is_flat ? 200 + dice.below(100) : 40 + dice.below(30)); };
     std::array<uint16_t, 3> sides{side(), side(), side()};
-    if (is_flat) sides[below(3)] = 1;
+    if (is_flat) sides[dice.below(3)] = 1;
 
     Scene scene;
     scene.size = {sides[0], sides[1], sides[2]};
-    const auto any_box = [&] {
-      const Cell low{below(scene.size.x), below(scene.size.y), below(scene.size.z)};
-      return Region{low, {low.x + below(8), low.y + below(8), low.z + below(8)}};
-    };
-    for (int count = below(30); count > 0; count--) scene.obstacles.push_back(any_box());
-    for (int count = below(3); count > 0; count--) scene.targets.push_back(any_box());
-    for (int count = below(4); count > 0; count--) scene.attractors.push_back({any_box(), std::pow(10.f, float(below(9)))});
-    scene.branching = below(11) / 10.f;
+    const auto block = [&] { return dice.box_from(dice.cell_in(scene.size), 8); };
+    for (int count = dice.below(30); count > 0; count--) scene.obstacles.push_back(block());
+    for (int count = dice.below(3); count > 0; count--) scene.targets.push_back(block());
+    for (int count = dice.below(4); count > 0; count--) scene.attractors.push_back({block(), dice.power_of_ten(0, 8)});
+    scene.branching = dice.branching();
     scene.seed = seed;
 
     const size_t padded_cells = size_t(sides[0] + 2) * (sides[1] + 2) * (sides[2] + 2);
