@@ -13,7 +13,8 @@
 #include <thread>
 
 #include "tests/support/check.hpp"
-#include "tests/support/dice.hpp"
+#include "tests/support/models.hpp"
+#include "tests/support/scenes.hpp"
 
 // Checks the rules in every frame of a bolt, and over its whole life.
 static void check_bolt(const Scene &scene, const Timing &timing, uint32_t max_lights, const Bolt &bolt) {
@@ -137,39 +138,6 @@ static void check_route(const Scene &scene, const Timing &timing, const Bolt &bo
     CHECK(size_t(bolt.outcome().blocked) == passes.size() && passes.size() < scene.route.size());
     CHECK(int64_t(segments.size()) == (passes.empty() ? 0 : passes.back()));
   }
-}
-
-static Scene open_sky(uint16_t side) {
-  Scene scene;
-  scene.size = {side, side, side};
-  scene.origin = {side / 2, side - 1, side / 2};
-  scene.targets = {{{0, 0, 0}, {side, 0, side}}};
-  return scene;
-}
-
-// Fills the layers from `low` to `high` with obstacles, but for holes that go straight through.
-static void add_wall(Scene &scene, int32_t low, int32_t high, const std::vector<Region> &holes) {
-  for (int32_t z = 0; z < scene.size.z; z++) {
-    for (int32_t start = 0, x = 0; x <= scene.size.x; x++) {
-      const auto is_here = [&](Region hole) { return hole.low.x <= x && x <= hole.high.x && hole.low.z <= z && z <= hole.high.z; };
-      if (x < scene.size.x && std::none_of(holes.begin(), holes.end(), is_here)) continue;
-      if (start < x) scene.obstacles.push_back({{start, low, z}, {x - 1, high, z}});
-      start = x + 1;
-    }
-  }
-}
-
-static Scene zigzag() {
-  Scene scene = open_sky(64);
-  scene.route = {around(12, 52, 32), around(50, 42, 32), around(14, 30, 32), around(52, 18, 32), around(20, 8, 32)};
-  return scene;
-}
-
-static Timing two_flashes() {
-  Timing timing;
-  timing.cue = 1001;
-  timing.flashes = {{0, 30'000, 5'000'000}, {190'000, 20, 2'000'001}};
-  return timing;
 }
 
 static void random_scenes_keep_the_rules() {
@@ -498,41 +466,6 @@ static void a_miss_ends_at_the_last_waypoint_passed() {
   });
 }
 
-// Whether a way leads into any of the goals from the end of the segment with this id, as things were then.
-static bool has_way(const Scene &scene, const std::vector<Segment> &segments, int64_t id, const std::vector<Region> &goals,
-                    const std::vector<Region> &walls) {
-  std::vector<Cell> found{scene.origin};
-  std::set<std::array<int64_t, 3>> seen{xyz(scene.origin)};
-  for (int64_t at = 0; at < id; at++) seen.insert(xyz(found[0] = cell_of(segments[at].to)));
-
-  const Region grid{{0, 0, 0}, {scene.size.x - 1, scene.size.y - 1, scene.size.z - 1}};
-  for (size_t next = 0; next < found.size(); next++) {
-    if (is_in_any(found[next], goals)) return true;
-    const auto [x, y, z] = found[next];
-    for (Cell to : {Cell{x - 1, y, z}, {x + 1, y, z}, {x, y - 1, z}, {x, y + 1, z}, {x, y, z - 1}, {x, y, z + 1}}) {
-      if (is_in(to, grid) && seen.insert(xyz(to)).second && !is_in_any(to, walls)) found.push_back(to);
-    }
-  }
-  return false;
-}
-
-// How many cells of the grid are in both regions.
-static int64_t cells_in_both(const Scene &scene, Region a, Region b) {
-  int64_t count = 1;
-  for (int axis = 0; axis < 3; axis++) {
-    const int64_t low = std::max({xyz(a.low)[axis], xyz(b.low)[axis], int64_t(0)});
-    const int64_t high = std::min({xyz(a.high)[axis], xyz(b.high)[axis], xyz(scene.size)[axis] - 1});
-    count *= std::max(high - low + 1, int64_t(0));
-  }
-  return count;
-}
-
-static std::vector<Region> obstacles_and_targets(const Scene &scene) {
-  std::vector<Region> walls = scene.obstacles;
-  walls.insert(walls.end(), scene.targets.begin(), scene.targets.end());
-  return walls;
-}
-
 // Checks that a leg only enters a small later waypoint if no way avoids both it and those that the
 // leg stays out of and has to spare first. Returns how many were entered.
 static int check_sparing(const Scene &scene, const std::vector<Segment> &segments, const std::vector<int64_t> &passes) {
@@ -563,35 +496,6 @@ static int check_sparing(const Scene &scene, const std::vector<Segment> &segment
     }
   }
   return entered;
-}
-
-// Walls with a few holes, and a route that often has a waypoint in one.
-static Scene random_doorways(unsigned seed) {
-  Dice dice(seed);
-
-  Scene scene;
-  scene.size = {uint16_t(4 + dice.below(20)), uint16_t(8 + dice.below(8)), uint16_t(1 + dice.below(5))};
-  const auto box_at = [&](int32_t y, int reach) {
-    return dice.box_around({dice.below(scene.size.x), y, dice.below(scene.size.z)}, reach);
-  };
-  scene.origin = box_at(scene.size.y - 1, 1).low;
-  scene.targets = {box_at(0, 2)};
-
-  std::vector<Region> doors;
-  for (int32_t y = 2; y < scene.origin.y; y += 2 + dice.below(5)) {
-    std::vector<Region> holes;
-    for (int count = 1 + dice.below(4); count > 0; count--) holes.push_back(box_at(y, 1 + dice.below(2)));
-    add_wall(scene, y, y, holes);
-    doors.insert(doors.end(), holes.begin(), holes.end());
-  }
-  for (int count = 2 + dice.below(8); count > 0; count--) {
-    const int32_t y = dice.below(scene.size.y);
-    scene.route.push_back(dice.below(2) == 0 ? doors[dice.below(doors.size())] : box_at(y, 1 + dice.below(3)));
-  }
-  scene.branching = dice.branching();
-  scene.seed = seed;
-  if (dice.below(5) == 0) scene.max_segments = dice.below(40);
-  return scene;
 }
 
 static void random_doorways_are_spared() {
@@ -705,36 +609,6 @@ static void random_attractors_out_of_reach_change_nothing() {
     CHECK(all_that_shows(lured) == all_that_shows(scene));
   }
   CHECK(ignored > 1000);
-}
-
-// A frame as it should be with a floor, worked out slowly from the same frame with none.
-static Frame with_floor(const Frame &plain, uint32_t floor) {
-  std::map<int64_t, Light> on;
-  for (const Light &light : plain.lights) {
-    if (light.brightness >= floor) on[light.id] = light;
-  }
-  if (on.empty() && !plain.lights.empty()) {
-    Light brightest = plain.lights[0];
-    for (const Light &light : plain.lights) {
-      if (light.brightness > brightest.brightness) brightest = light;
-    }
-    on[brightest.id] = brightest;
-  }
-
-  for (const Light &dim : plain.lights) {
-    if (on.count(dim.id)) continue;
-    std::set<std::pair<int64_t, int64_t>> by_distance;
-    for (const auto &[id, light] : on) {
-      const int64_t x = light.position.x - dim.position.x, y = light.position.y - dim.position.y,
-                    z = light.position.z - dim.position.z;
-      by_distance.insert({x * x + y * y + z * z, id});
-    }
-    on[by_distance.begin()->second].brightness += dim.brightness;
-  }
-
-  Frame floored{plain.segments, {}, plain.brightness};
-  for (const auto &[id, light] : on) floored.lights.push_back(light);
-  return floored;
 }
 
 static void check_floor(const Scene &scene, const Timing &timing, Bolt::LightLimits limits, const Bolt &plain) {
