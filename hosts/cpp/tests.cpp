@@ -12,133 +12,8 @@
 #include <set>
 #include <thread>
 
-#include "tests/support/check.hpp"
-#include "tests/support/models.hpp"
+#include "tests/support/rules.hpp"
 #include "tests/support/scenes.hpp"
-
-// Checks the rules in every frame of a bolt, and over its whole life.
-static void check_bolt(const Scene &scene, const Timing &timing, uint32_t max_lights, const Bolt &bolt) {
-  const Point origin = middle_of(scene.origin);
-  std::map<int64_t, Segment> flashed;
-  int64_t all_glow = 0, all_flash = 0;
-
-  const FrameRange range = bolt.frame_range();
-  for (int64_t number = range.first - 1; number <= range.last + 1; number++) {
-    const Frame frame = bolt.frame(number);
-    int64_t from_segments = 0, from_lights = 0;
-    for (size_t at = 0; at < frame.segments.size(); at++) {
-      const Segment &segment = frame.segments[at];
-      CHECK(!segment.parent.is_some || size_t(segment.parent.value) < at);
-      CHECK(xyz(segment.from) == xyz(segment.parent.is_some ? frame.segments[segment.parent.value].to : origin));
-      for (Region obstacle : scene.obstacles) CHECK(!touches(segment.from, segment.to, obstacle));
-
-      if (segment.flash > 0) flashed[segment.id] = segment;
-      CHECK(segment.flash == 0 || number >= timing.cue);
-      from_segments += segment.brightness;
-      all_flash += segment.flash;
-      all_glow += segment.brightness - segment.flash;
-    }
-
-    CHECK(frame.lights.size() <= max_lights);
-    for (const Light &light : frame.lights) {
-      CHECK(light.id < max_lights && light.brightness > 0);
-      CHECK(!is_in_any(light.position, scene.obstacles));
-      from_lights += light.brightness;
-    }
-    CHECK(from_lights == frame.brightness && from_segments == frame.brightness);
-  }
-
-  if (!bolt.has_struck()) {
-    CHECK(flashed.empty());
-    return;
-  }
-
-  // What flashed is one unbroken path from the origin into the target, and got all of the light.
-  Point end = origin;
-  for (const auto &[id, segment] : flashed) {
-    CHECK(xyz(segment.from) == xyz(end));
-    end = segment.to;
-  }
-  CHECK(is_in(end, scene.targets.at(bolt.outcome().struck)));
-
-  for (const Flash &flash : timing.flashes) all_flash -= flash.brightness;
-  CHECK(all_flash == 0 && all_glow == timing.leader_brightness);
-}
-
-// Checks the rules that are only tested: the cue, which dark segments are listed, and where the
-// lights are.
-static void check_staging(const Scene &scene, const Timing &timing, const Bolt &bolt) {
-  // Every segment glows on the cue, given enough light for each to get a share.
-  const Frame on_cue = bolt.frame(timing.cue);
-  std::map<int64_t, Point> homes;
-  for (const Light &light : on_cue.lights) {
-    CHECK(std::any_of(on_cue.segments.begin(), on_cue.segments.end(),
-                      [&](const Segment &segment) { return xyz(segment.to) == xyz(light.position); }));
-    homes[light.id] = light.position;
-  }
-
-  const auto reaches_target = [&](const Frame &frame) {
-    for (const Segment &segment : frame.segments) {
-      if (is_in_any(segment.to, scene.targets)) return true;
-    }
-    return false;
-  };
-  CHECK(reaches_target(on_cue) == bolt.has_struck());
-
-  const FrameRange range = bolt.frame_range();
-  for (int64_t number = range.first; number <= range.last; number++) {
-    const Frame frame = bolt.frame(number);
-    if (number < timing.cue) {
-      CHECK(!reaches_target(frame));
-    } else {
-      for (const Light &light : frame.lights) CHECK(xyz(light.position) == xyz(homes.at(light.id)));
-    }
-
-    std::vector<bool> is_continued(frame.segments.size());
-    for (const Segment &segment : frame.segments) {
-      if (segment.parent.is_some) is_continued[segment.parent.value] = true;
-    }
-    for (size_t at = 0; at < frame.segments.size(); at++) CHECK(frame.segments[at].brightness > 0 || is_continued[at]);
-  }
-}
-
-// Checks that only the last segment meets a target, and that it does just when the bolt has struck.
-static void check_targets(const Scene &scene, const Timing &timing, const Bolt &bolt) {
-  const std::vector<Segment> segments = bolt.frame(timing.cue).segments;
-  for (const Segment &segment : segments) {
-    const bool meets_target = std::any_of(scene.targets.begin(), scene.targets.end(),
-                                          [&](Region target) { return touches(segment.from, segment.to, target); });
-    CHECK(meets_target == (bolt.has_struck() && &segment == &segments.back()));
-  }
-}
-
-// Checks that each waypoint was passed by the first end in it, and that all else grew from there.
-static void check_route(const Scene &scene, const Timing &timing, const Bolt &bolt) {
-  const std::vector<Segment> segments = bolt.frame(timing.cue).segments;
-  const std::vector<int64_t> passes = bolt.passes();
-  const auto end_of = [&](int64_t id) { return id > 0 ? segments.at(id - 1).to : middle_of(scene.origin); };
-
-  size_t next = 0;
-  for (int64_t id = 0; id <= int64_t(segments.size()); id++) {
-    if (id > 0 && next > 0) {
-      const auto parent = segments[id - 1].parent;
-      CHECK((parent.is_some ? segments[parent.value].id : 0) >= passes[next - 1]);
-    }
-    while (next < scene.route.size() && is_in(end_of(id), scene.route[next])) {
-      CHECK(next < passes.size() && passes[next++] == id);
-    }
-  }
-  CHECK(next == passes.size());
-
-  if (bolt.has_struck()) {
-    CHECK(passes.size() == scene.route.size());
-    for (int64_t id : passes) CHECK(id == 0 || segments[id - 1].flash > 0);
-  }
-  if (bolt.outcome().kind == lightning_Outcome_blocked) {
-    CHECK(size_t(bolt.outcome().blocked) == passes.size() && passes.size() < scene.route.size());
-    CHECK(int64_t(segments.size()) == (passes.empty() ? 0 : passes.back()));
-  }
-}
 
 static void random_scenes_keep_the_rules() {
   int struck = 0, missed = 0;
@@ -170,9 +45,7 @@ static void random_scenes_keep_the_rules() {
     const uint32_t max_lights = 1 + dice.below(20);
 
     const Bolt bolt(scene, timing, max_lights);
-    check_bolt(scene, timing, max_lights, bolt);
-    check_staging(scene, timing, bolt);
-    check_targets(scene, timing, bolt);
+    check_rules(scene, timing, max_lights, bolt);
     (bolt.has_struck() ? struck : missed)++;
   }
   CHECK(struck > 500 && missed > 500);
@@ -185,9 +58,7 @@ static void a_large_grid_keeps_the_rules() {
   scene.branching = 1;
   const Bolt bolt(scene, two_flashes(), 16);
   CHECK(bolt.has_struck());
-  check_bolt(scene, two_flashes(), 16, bolt);
-  check_staging(scene, two_flashes(), bolt);
-  check_targets(scene, two_flashes(), bolt);
+  check_rules(scene, two_flashes(), 16, bolt);
 }
 
 // A strong attractor draws the bolt past many specks, wires and sheets, some of them in obstacles.
@@ -212,9 +83,7 @@ static void thin_targets_stop_the_bolt() {
     if (dice.below(5) == 0) scene.max_segments = dice.below(20);
 
     const Bolt bolt(scene, two_flashes(), 4);
-    check_targets(scene, two_flashes(), bolt);
-    check_bolt(scene, two_flashes(), 4, bolt);
-    check_staging(scene, two_flashes(), bolt);
+    check_rules(scene, two_flashes(), 4, bolt);
   }
 }
 
@@ -237,9 +106,7 @@ static void a_roof_and_a_wire_stop_every_bolt() {
       context = std::string(name) + " with seed " + std::to_string(scene.seed);
       const Bolt bolt(scene, two_flashes(), 8);
       CHECK(bolt.has_struck());
-      check_targets(scene, two_flashes(), bolt);
-      check_bolt(scene, two_flashes(), 8, bolt);
-      check_staging(scene, two_flashes(), bolt);
+      check_rules(scene, two_flashes(), 8, bolt);
     }
   }
 }
@@ -258,10 +125,7 @@ template <class Check> static void with_seeds(unsigned count, const char *name, 
 
     context = std::string(name) + " with seed " + std::to_string(seed);
     const Bolt bolt = bolts[seed].get();
-    check_bolt(scene, timing, 8, bolt);
-    check_staging(scene, timing, bolt);
-    check_targets(scene, timing, bolt);
-    check_route(scene, timing, bolt);
+    check_rules(scene, timing, 8, bolt);
     check(bolt, bolt.frame(timing.cue).segments);
   }
 }
@@ -466,46 +330,13 @@ static void a_miss_ends_at_the_last_waypoint_passed() {
   });
 }
 
-// Checks that a leg only enters a small later waypoint if no way avoids both it and those that the
-// leg stays out of and has to spare first. Returns how many were entered.
-static int check_sparing(const Scene &scene, const std::vector<Segment> &segments, const std::vector<int64_t> &passes) {
-  const auto cells_in = [&](Region region) { return cells_in_both(scene, region, region); };
-  int entered = 0;
-  for (size_t next = 0; next <= passes.size() && next < scene.route.size(); next++) {
-    const int64_t from = next > 0 ? passes[next - 1] : 0, to = next < passes.size() ? passes[next] : segments.size();
-    if (from == to) continue;
-
-    const Point start = from > 0 ? segments[from - 1].to : segments[0].from;
-    std::set<std::pair<int64_t, size_t>> small;
-    for (size_t at = next + 1; at < scene.route.size(); at++) {
-      const Region later = scene.route[at];
-      if (cells_in(later) <= 27 && cells_in_both(scene, later, scene.route[next]) == 0 && !is_in(start, later)) {
-        small.insert({cells_in(later), at});
-      }
-    }
-
-    std::vector<Region> walls = obstacles_and_targets(scene);
-    for (const auto &[cells, at] : small) {
-      walls.push_back(scene.route[at]);
-      const auto enters = [&](const Segment &s) { return is_in(s.to, walls.back()); };
-      if (std::none_of(segments.begin() + from, segments.begin() + to, enters)) continue;
-
-      CHECK(!has_way(scene, segments, from, {scene.route[next]}, walls));
-      walls.pop_back();
-      entered++;
-    }
-  }
-  return entered;
-}
-
 static void random_doorways_are_spared() {
   int entered = 0;
   for (unsigned seed = 0; seed < 3000; seed++) {
     context = "random doorways " + std::to_string(seed);
     const Scene scene = random_doorways(seed);
     const Bolt bolt(scene, two_flashes(), 4);
-    check_targets(scene, two_flashes(), bolt);
-    check_route(scene, two_flashes(), bolt);
+    check_rules(scene, two_flashes(), 4, bolt);
     entered += check_sparing(scene, bolt.frame(two_flashes().cue).segments, bolt.passes());
   }
   CHECK(entered > 1000);
@@ -541,10 +372,7 @@ static void random_routes_are_followed_while_there_is_a_way() {
     Timing timing = two_flashes();
     timing.leader_brightness = 1'000'000'000;
     const Bolt bolt(scene, timing, 4);
-    check_bolt(scene, timing, 4, bolt);
-    check_staging(scene, timing, bolt);
-    check_targets(scene, timing, bolt);
-    check_route(scene, timing, bolt);
+    check_rules(scene, timing, 4, bolt);
     const int kind = bolt.outcome().kind;
     outcomes[kind]++;
 
@@ -613,7 +441,7 @@ static void random_attractors_out_of_reach_change_nothing() {
 
 static void check_floor(const Scene &scene, const Timing &timing, Bolt::LightLimits limits, const Bolt &plain) {
   const Bolt bolt(scene, timing, limits);
-  check_bolt(scene, timing, limits.max_lights, bolt);
+  check_frames(scene, timing, limits.max_lights, bolt);
   CHECK(bolt.outcome().kind == plain.outcome().kind && bolt.passes() == plain.passes());
 
   const FrameRange range = bolt.frame_range();
@@ -754,7 +582,7 @@ static void a_route_needs_little_stack() {
   const auto grow = [](void *) -> void * {
     const Bolt bolt(zigzag(), two_flashes(), {8, 10'000});
     CHECK(bolt.has_struck());
-    check_bolt(zigzag(), two_flashes(), 8, bolt);
+    check_frames(zigzag(), two_flashes(), 8, bolt);
     return nullptr;
   };
 
@@ -789,7 +617,7 @@ static void errors_are_exceptions() {
   CHECK(error_from<std::bad_alloc>(open_sky(65535), 100 << 20) == std::bad_alloc().what());
   CHECK(error_from<std::bad_alloc>(open_sky(100), 5 << 20) == std::bad_alloc().what());
 
-  check_bolt(open_sky(8), two_flashes(), 4, earlier);
+  check_rules(open_sky(8), two_flashes(), 4, earlier);
 }
 
 static void an_attractor_takes_no_more_memory() {
@@ -850,9 +678,7 @@ static Bolt check_curve(const char *name, const Scene &scene) {
   static const std::clock_t from_the_top = time_without_route(open_sky(128));
   CHECK(taken <= 10 * from_the_top || taken <= 10 * time_without_route(scene));
 
-  check_bolt(scene, two_flashes(), 8, bolt);
-  check_targets(scene, two_flashes(), bolt);
-  check_route(scene, two_flashes(), bolt);
+  check_rules(scene, two_flashes(), 8, bolt);
   return bolt;
 }
 
