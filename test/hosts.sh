@@ -2,7 +2,7 @@
 # Builds the library for C++, and runs the demo and most of the C++ tests. It runs in the package's folder.
 set -eu
 
-sh hosts/cpp/build.sh dist tests render
+sh hosts/cpp/build.sh dist hosts/cpp/tests.cpp hosts/cpp/render.cpp
 
 # The header's figure for the stack only holds if no call recurses.
 if grep 'uses recursion' dist/c/lightning.h; then exit 1; fi

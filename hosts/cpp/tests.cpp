@@ -12,104 +12,9 @@
 #include <set>
 #include <thread>
 
+#include "tests/support/readings.hpp"
 #include "tests/support/rules.hpp"
 #include "tests/support/scenes.hpp"
-
-static void random_scenes_keep_the_rules() {
-  int struck = 0, missed = 0;
-  for (unsigned seed = 0; seed < 2000; seed++) {
-    context = "random scene " + std::to_string(seed);
-    Dice dice(seed);
-
-    Scene scene;
-    scene.size = {uint16_t(1 + dice.below(24)), uint16_t(1 + dice.below(24)), uint16_t(1 + dice.below(12))};
-    scene.origin = dice.cell_in(scene.size);
-
-    // Calls `add` with up to `count` boxes, none of which has the origin.
-    const auto scatter = [&](int count, int width, auto add) {
-      while (count-- > 0) {
-        const Region box = dice.box_from(dice.cell_in(scene.size), width);
-        if (!is_in(scene.origin, box)) add(box);
-      }
-    };
-    scatter(dice.below(300), 1 + dice.below(4), [&](Region box) { scene.obstacles.push_back(box); });
-    scatter(dice.below(4), 3, [&](Region box) { scene.targets.push_back(box); });
-    scatter(dice.below(4), 3, [&](Region box) { scene.attractors.push_back({box, dice.power_of_ten(-30, 30)}); });
-    scene.branching = dice.branching();
-    scene.seed = seed;
-    if (dice.below(5) == 0) scene.max_segments = dice.below(40);
-
-    Timing timing = two_flashes();
-    timing.rate = {uint32_t(1000 + dice.below(60'000)), 1001};
-    timing.travel_time = dice.below(200'000);
-    const uint32_t max_lights = 1 + dice.below(20);
-
-    const Bolt bolt(scene, timing, max_lights);
-    check_rules(scene, timing, max_lights, bolt);
-    (bolt.has_struck() ? struck : missed)++;
-  }
-  CHECK(struck > 500 && missed > 500);
-}
-
-static void a_large_grid_keeps_the_rules() {
-  context = "large grid";
-  Scene scene = open_sky(160);
-  scene.obstacles = {{{40, 70, 40}, {120, 75, 120}}};
-  scene.branching = 1;
-  const Bolt bolt(scene, two_flashes(), 16);
-  CHECK(bolt.has_struck());
-  check_rules(scene, two_flashes(), 16, bolt);
-}
-
-// A strong attractor draws the bolt past many specks, wires and sheets, some of them in obstacles.
-static void thin_targets_stop_the_bolt() {
-  for (unsigned seed = 0; seed < 1000; seed++) {
-    context = "thin targets " + std::to_string(seed);
-    Dice dice(seed);
-
-    Scene scene;
-    scene.size = {12, 12, uint16_t(1 + dice.below(8))};
-    scene.origin = {dice.below(12), 11, dice.below(scene.size.z)};
-    const auto thin_box = [&] {
-      const auto extra = [&] { return dice.below(3) == 0 ? dice.below(6) : 0; };
-      const Cell low{dice.below(12), dice.below(10), dice.below(scene.size.z)};
-      return Region{low, {low.x + extra(), low.y, low.z + extra()}};
-    };
-    for (int count = 1 + dice.below(30); count > 0; count--) scene.targets.push_back(thin_box());
-    for (int count = dice.below(10); count > 0; count--) scene.obstacles.push_back(thin_box());
-    scene.attractors = {{{{0, 0, 0}, {dice.below(12), 0, 7}}, dice.power_of_ten(0, 11)}};
-    scene.branching = dice.branching();
-    scene.seed = seed;
-    if (dice.below(5) == 0) scene.max_segments = dice.below(20);
-
-    const Bolt bolt(scene, two_flashes(), 4);
-    check_rules(scene, two_flashes(), 4, bolt);
-  }
-}
-
-// Each has an attractor behind a target that's one cell thick.
-static void a_roof_and_a_wire_stop_every_bolt() {
-  Scene roof;
-  roof.size = {32, 32, 8};
-  roof.origin = {4, 27, 4};
-  for (int32_t i = 0; i < 32; i++) roof.targets.push_back({{i, i, 0}, {i, i, 7}});
-  roof.attractors = {{{{24, 4, 0}, {27, 7, 7}}, 1000}};
-
-  Scene wire;
-  wire.size = {32, 32, 32};
-  wire.origin = {16, 31, 16};
-  wire.targets = {{{0, 16, 16}, {31, 16, 16}}, {{0, 0, 0}, {31, 0, 31}}};
-  wire.attractors = {{{{15, 4, 15}, {17, 6, 17}}, 1000}};
-
-  for (auto [name, scene] : {std::pair{"roof", roof}, std::pair{"wire", wire}}) {
-    for (scene.seed = 0; scene.seed < 100; scene.seed++) {
-      context = std::string(name) + " with seed " + std::to_string(scene.seed);
-      const Bolt bolt(scene, two_flashes(), 8);
-      CHECK(bolt.has_struck());
-      check_rules(scene, two_flashes(), 8, bolt);
-    }
-  }
-}
 
 // Grows a scene with each seed below `count`, checks the rules, and then calls `check`. It grows
 // several at once, to save time.
@@ -244,12 +149,6 @@ static void sparing_a_waypoint_comes_before_avoiding_a_dead_end() {
     const Point passed = segments[bolt.passes()[0] - 1].to;
     CHECK(is_in(passed, first));
   });
-}
-
-// How many segments a bolt has, and where the last one ends.
-static std::array<int64_t, 4> ending_of(const Bolt &bolt) {
-  const std::vector<Segment> segments = bolt.frame(two_flashes().cue).segments;
-  return {int64_t(segments.size()), segments.back().to.x, segments.back().to.y, segments.back().to.z};
 }
 
 static void an_attractor_counts_if_one_cell_is_in_reach() {
@@ -393,13 +292,6 @@ static void random_routes_are_followed_while_there_is_a_way() {
   for (int kind = 0; kind < 4; kind++) CHECK(outcomes[kind] > 50);
 }
 
-static std::vector<int64_t> numbers_in(const Frame &frame) {
-  std::vector<int64_t> all;
-  for (const Segment &s : frame.segments) all.insert(all.end(), {s.id, s.to.x, s.to.y, s.to.z, s.brightness, s.flash});
-  for (const Light &l : frame.lights) all.insert(all.end(), {l.id, l.position.x, l.position.y, l.position.z, l.brightness});
-  return all;
-}
-
 static std::vector<int64_t> all_that_shows(const Scene &scene) {
   const Bolt bolt(scene, two_flashes(), 4);
   std::vector<int64_t> all = bolt.passes();
@@ -437,65 +329,6 @@ static void random_attractors_out_of_reach_change_nothing() {
     CHECK(all_that_shows(lured) == all_that_shows(scene));
   }
   CHECK(ignored > 1000);
-}
-
-static void check_floor(const Scene &scene, const Timing &timing, Bolt::LightLimits limits, const Bolt &plain) {
-  const Bolt bolt(scene, timing, limits);
-  check_frames(scene, timing, limits.max_lights, bolt);
-  CHECK(bolt.outcome().kind == plain.outcome().kind && bolt.passes() == plain.passes());
-
-  const FrameRange range = bolt.frame_range();
-  CHECK(range.first == plain.frame_range().first && range.last == plain.frame_range().last);
-  for (int64_t number = range.first; number <= range.last; number++) {
-    CHECK(numbers_in(bolt.frame(number)) == numbers_in(with_floor(plain.frame(number), limits.floor)));
-  }
-}
-
-// A faint leader makes many lights equally bright. Some of the floors are a light's own brightness.
-static void random_floors_match_a_plain_version() {
-  int struck = 0, missed = 0;
-  for (unsigned seed = 0; seed < 500; seed++) {
-    context = "random floor " + std::to_string(seed);
-    Dice dice(seed);
-
-    const uint16_t side = 6 + dice.below(14);
-    Scene scene = open_sky(side);
-    scene.obstacles = {around(dice.below(side), 2, dice.below(side))};
-    for (int count = dice.below(3); count > 0; count--) {
-      scene.route.push_back(around(dice.below(side), dice.below(side), dice.below(side)));
-    }
-    scene.branching = dice.branching();
-    scene.seed = seed;
-    if (dice.below(3) == 0) scene.max_segments = 1 + dice.below(20);
-
-    Timing timing = two_flashes();
-    if (dice.below(3) == 0) timing.leader_brightness = 100;
-    const uint32_t max_lights = 1 + dice.below(30);
-    const Bolt plain(scene, timing, max_lights);
-    (plain.has_struck() ? struck : missed)++;
-
-    std::vector<uint32_t> floors{0, uint32_t(1) << dice.below(22), UINT32_MAX};
-    const std::vector<Light> lights = plain.frame(timing.cue - dice.below(3)).lights;
-    if (!lights.empty()) {
-      const uint32_t brightness = lights[dice.below(lights.size())].brightness;
-      floors.insert(floors.end(), {brightness, brightness + 1});
-    }
-    for (uint32_t floor : floors) check_floor(scene, timing, {max_lights, floor}, plain);
-  }
-  CHECK(struck > 100 && missed > 50);
-}
-
-static void a_floor_works_with_a_light_for_each_segment() {
-  context = "many lights";
-  Scene scene = open_sky(96);
-  scene.branching = 1;
-  const Bolt plain(scene, two_flashes(), UINT32_MAX);
-
-  std::vector<int64_t> levels;
-  for (const Light &light : plain.frame(two_flashes().cue).lights) levels.push_back(light.brightness);
-  CHECK(levels.size() > 500);
-  std::sort(levels.begin(), levels.end());
-  check_floor(scene, two_flashes(), {UINT32_MAX, uint32_t(levels[levels.size() / 2])}, plain);
 }
 
 // FNV-1a, a number at a time.
@@ -592,15 +425,6 @@ static void a_route_needs_little_stack() {
   CHECK(pthread_attr_init(&attributes) == 0 && pthread_attr_setstacksize(&attributes, stack_size) == 0);
   CHECK(pthread_create(&thread, &attributes, grow, nullptr) == 0 && pthread_join(thread, nullptr) == 0);
   pthread_attr_destroy(&attributes);
-}
-
-template <class Error> static std::string error_from(const Scene &scene, size_t max_bytes = 0) {
-  try {
-    Bolt(scene, two_flashes(), 4, max_bytes);
-  } catch (const Error &error) {
-    return error.what();
-  }
-  return "";
 }
 
 static void errors_are_exceptions() {
@@ -719,16 +543,10 @@ static void run_seed_tests() {
 }
 
 static void run_other_tests() {
-  random_scenes_keep_the_rules();
-  a_large_grid_keeps_the_rules();
-  thin_targets_stop_the_bolt();
-  a_roof_and_a_wire_stop_every_bolt();
   an_attractor_counts_if_one_cell_is_in_reach();
   random_routes_are_followed_while_there_is_a_way();
   random_doorways_are_spared();
   random_attractors_out_of_reach_change_nothing();
-  random_floors_match_a_plain_version();
-  a_floor_works_with_a_light_for_each_segment();
   approved_shots_are_unchanged();
   threads_get_the_same_frames_in_any_order();
   a_route_needs_little_stack();
