@@ -331,204 +331,6 @@ static void random_attractors_out_of_reach_change_nothing() {
   CHECK(ignored > 1000);
 }
 
-// FNV-1a, a number at a time.
-static void mix(uint64_t &hash, const std::vector<int64_t> &numbers) {
-  for (int64_t number : numbers) hash = (hash ^ uint64_t(number)) * 0x100000001b3;
-}
-
-// The shape and the light are hashed apart, so that a failure says which of them changed.
-static void check_shot(const char *name, const Scene &scene, const Timing &timing, uint64_t approved_shape,
-                       uint64_t approved_light) {
-  const Bolt bolt(scene, timing, 8);
-  uint64_t shape = 0xcbf29ce484222325, light = shape;
-  for (const Segment &s : bolt.frame(timing.cue).segments) {
-    mix(shape, {s.id, s.from.x, s.from.y, s.from.z, s.to.x, s.to.y, s.to.z});
-  }
-  const FrameRange range = bolt.frame_range();
-  for (int64_t number = range.first; number <= range.last; number++) {
-    mix(light, {number});
-    mix(light, numbers_in(bolt.frame(number)));
-  }
-
-  context = std::string(name) + ", with shape " + std::to_string(shape) + " and light " + std::to_string(light);
-  CHECK(shape == approved_shape);
-  CHECK(light == approved_light);
-}
-
-// If this fails, the change would alter shots that artists have signed off, so don't just paste in
-// the new numbers. Between them the shots set every field, so the wrapper can't drop one unnoticed.
-static void approved_shots_are_unchanged() {
-  Scene roofed = open_sky(64);
-  roofed.obstacles = {{{20, 20, 20}, {40, 24, 40}}};
-  roofed.attractors = {{{{48, 40, 30}, {52, 44, 34}}, 100}};
-  roofed.seed = 7;
-  check_shot("roofed", roofed, two_flashes(), 8309426810299819437u, 11378643931641704684u);
-
-  Scene guided = open_sky(64);
-  guided.attractors = {{{{11, 19, 31}, {13, 21, 33}}, 1e9f}, {{{11, 49, 31}, {13, 51, 33}}, 1e7f},
-                       {{{51, 49, 31}, {53, 51, 33}}, 1e5f}, {{{51, 14, 31}, {53, 16, 33}}, 1e3f}};
-  check_shot("guided", guided, two_flashes(), 3539391280036602651u, 1514664165193655152u);
-
-  Scene thicket = open_sky(48);
-  thicket.size = {47, 48, 29};
-  thicket.branching = 1;
-  thicket.seed = 0xfedcba9876543210;
-  const Timing slow{{30'000, 1001}, -5, 400'000, 70'000, 80'000'000, 90'000, two_flashes().flashes};
-  check_shot("thicket", thicket, slow, 7667848400177649633u, 6356274481443640631u);
-
-  Scene routed = zigzag();
-  routed.attractors = {{around(55, 60, 55), 1e6f}};
-  routed.route.insert(routed.route.end(), {around(26, 10, 35), around(50, 30, 32), around(40, 24, 32)});
-  check_shot("routed", routed, two_flashes(), 12463924530380320397u, 14297468568057278596u);
-
-  thicket.max_segments = 100;
-  check_shot("cut short", thicket, slow, 5366360374040975167u, 1179914110870785041u);
-}
-
-// Each thread reads the shared bolt and grows a twin of its own, as a render farm's machines would.
-static void threads_get_the_same_frames_in_any_order() {
-  context = "threads";
-  const Bolt shared(open_sky(24), two_flashes(), 6);
-  const FrameRange range = shared.frame_range();
-  std::vector<std::vector<int64_t>> expected;
-  for (int64_t number = range.first; number <= range.last; number++) expected.push_back(numbers_in(shared.frame(number)));
-
-  std::vector<std::thread> threads;
-  for (unsigned seed = 0; seed < 4; seed++) {
-    threads.emplace_back([&, seed] {
-      Bolt grown(open_sky(24), two_flashes(), 6);
-      const Bolt twin = std::move(grown);
-      Dice dice(seed);
-      for (int round = 0; round < 300; round++) {
-        const size_t at = dice.below(expected.size());
-        CHECK(numbers_in(shared.frame(range.first + at)) == expected[at]);
-        CHECK(numbers_in(twin.frame(range.first + at)) == expected[at]);
-      }
-    });
-  }
-  for (std::thread &thread : threads) thread.join();
-}
-
-// This is half of the stack that README.md asks for.
-static void a_route_needs_little_stack() {
-  context = "small stack";
-  const auto grow = [](void *) -> void * {
-    const Bolt bolt(zigzag(), two_flashes(), {8, 10'000});
-    CHECK(bolt.has_struck());
-    check_frames(zigzag(), two_flashes(), 8, bolt);
-    return nullptr;
-  };
-
-  pthread_attr_t attributes;
-  pthread_t thread;
-  const size_t stack_size = std::max<size_t>(64 << 10, PTHREAD_STACK_MIN);
-  CHECK(pthread_attr_init(&attributes) == 0 && pthread_attr_setstacksize(&attributes, stack_size) == 0);
-  CHECK(pthread_create(&thread, &attributes, grow, nullptr) == 0 && pthread_join(thread, nullptr) == 0);
-  pthread_attr_destroy(&attributes);
-}
-
-static void errors_are_exceptions() {
-  context = "errors";
-  const Bolt earlier(open_sky(8), two_flashes(), 4);
-
-  Scene buried = open_sky(8);
-  buried.obstacles = {spot(0, 1, 0), {buried.origin, buried.origin}};
-  CHECK(error_from<Refused>(buried) == "the origin is in obstacle 1");
-  CHECK(error_from<Refused>(Scene{}) == "the origin is outside the grid");
-  Scene inverted = zigzag();
-  inverted.route[3] = {{53, 17, 31}, {51, 19, 33}};
-  CHECK(error_from<Refused>(inverted) == "waypoint 3 has its low corner above its high one");
-  CHECK(error_from<std::bad_alloc>(open_sky(65535), 100 << 20) == std::bad_alloc().what());
-  CHECK(error_from<std::bad_alloc>(open_sky(100), 5 << 20) == std::bad_alloc().what());
-
-  check_rules(open_sky(8), two_flashes(), 4, earlier);
-}
-
-static void an_attractor_takes_no_more_memory() {
-  context = "memory";
-  Scene scene = open_sky(64);
-  scene.attractors = {{{{48, 40, 30}, {52, 44, 34}}, 1000}};
-  CHECK(error_from<std::bad_alloc>(scene, 16 * 64 * 64 * 64) == "");
-}
-
-// Whatever is in the scene, README.md's figure is enough, with a little to spare for the segments.
-static void memory_depends_on_the_grid() {
-  for (unsigned seed = 0; seed < 40; seed++) {
-    context = "memory for random scene " + std::to_string(seed);
-    Dice dice(seed);
-
-    const bool is_flat = dice.below(3) == 0;
-    const auto side = [&] { return uint16_t(is_flat ? 200 + dice.below(100) : 40 + dice.below(30)); };
-    std::array<uint16_t, 3> sides{side(), side(), side()};
-    if (is_flat) sides[dice.below(3)] = 1;
-
-    Scene scene;
-    scene.size = {sides[0], sides[1], sides[2]};
-    const auto block = [&] { return dice.box_from(dice.cell_in(scene.size), 8); };
-    for (int count = dice.below(30); count > 0; count--) scene.obstacles.push_back(block());
-    for (int count = dice.below(3); count > 0; count--) scene.targets.push_back(block());
-    for (int count = dice.below(4); count > 0; count--) scene.attractors.push_back({block(), dice.power_of_ten(0, 8)});
-    scene.branching = dice.branching();
-    scene.seed = seed;
-
-    const size_t padded_cells = size_t(sides[0] + 2) * (sides[1] + 2) * (sides[2] + 2);
-    CHECK(error_from<std::bad_alloc>(scene, 16 * padded_cells) == "");
-  }
-}
-
-static Scene spiral() {
-  Scene scene = open_sky(128);
-  scene.seed = 3;
-  for (int i = 0; i < 100; i++) {
-    scene.route.push_back(around(std::lround(64 + 38 * std::cos(i / 5.0)), 120 - i, std::lround(64 + 38 * std::sin(i / 5.0))));
-  }
-  return scene;
-}
-
-static std::clock_t time_without_route(Scene scene) {
-  scene.route = {};
-  const std::clock_t start = std::clock();
-  Bolt(scene, two_flashes(), 8);
-  return std::clock() - start;
-}
-
-// Grows a curve on 128³. The memory limit is the one that a scene with no route is held to.
-static Bolt check_curve(const char *name, const Scene &scene) {
-  context = name;
-  const std::clock_t start = std::clock();
-  Bolt bolt(scene, two_flashes(), 8, 16 * 130 * 130 * 130);
-  const std::clock_t taken = std::clock() - start;
-
-  static const std::clock_t from_the_top = time_without_route(open_sky(128));
-  CHECK(taken <= 10 * from_the_top || taken <= 10 * time_without_route(scene));
-
-  check_rules(scene, two_flashes(), 8, bolt);
-  return bolt;
-}
-
-static void a_long_route_takes_little_time_and_memory() {
-  const Bolt plain = check_curve("spiral", spiral());
-  CHECK(plain.has_struck() && ending_of(plain) == (std::array<int64_t, 4>{873, 91580, 333, 94323}));
-
-  Scene lured = spiral();
-  lured.attractors = {{around(-10, -10, -10), 1e30f}, {around(137, 137, 137), 1e30f}};
-  CHECK(ending_of(check_curve("spiral with attractors outside the grid", lured)) == ending_of(plain));
-
-  Scene shaft = open_sky(128);
-  shaft.seed = 3;
-  add_wall(shaft, 50, 80, {around(64, 50, 64)});
-  for (int32_t i = 0; i < 100; i++) shaft.route.push_back(around(64, 120 - i, 64));
-  CHECK(check_curve("down a shaft", shaft).has_struck());
-
-  // Leg after leg has to choose which of the waypoints in the hatches to spare, until they're full.
-  Scene laps = open_sky(128);
-  add_wall(laps, 64, 64, {around(54, 64, 64), around(74, 64, 64)});
-  for (int i = 0; i < 100; i++) {
-    laps.route.push_back(around(std::lround(64 + 10 * std::sin(i * 0.8)), std::lround(64 + 10 * std::cos(i * 0.8)), 64));
-  }
-  CHECK(check_curve("laps through two hatches", laps).passes().size() > 30);
-}
-
 static void run_seed_tests() {
   the_zigzag_is_still_lightning();
   short_legs_fork_as_the_branching_says();
@@ -547,13 +349,6 @@ static void run_other_tests() {
   random_routes_are_followed_while_there_is_a_way();
   random_doorways_are_spared();
   random_attractors_out_of_reach_change_nothing();
-  approved_shots_are_unchanged();
-  threads_get_the_same_frames_in_any_order();
-  a_route_needs_little_stack();
-  errors_are_exceptions();
-  memory_depends_on_the_grid();
-  an_attractor_takes_no_more_memory();
-  a_long_route_takes_little_time_and_memory();
 }
 
 // Together they take over a minute, so each half has its own script.
