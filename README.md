@@ -8,7 +8,7 @@ cc -O2 -DSTET_HIDES_NOTHING -c dist/c/lightning_rt.c -o dist/lightning_rt.o
 c++ -std=c++17 -O2 -Idist/c -Ihosts/cpp hosts/cpp/render.cpp dist/lightning_rt.o dist/c/liblightning.a -pthread -o dist/render
 dist/render dist/frames
 ```
-That writes 16 PPM pictures of a bolt that goes around a roof. test/hosts.sh and test/seeds.sh build and run the C++ tests.
+That writes 16 PPM pictures of a bolt that goes around a roof. The scripts in test/ build and run the C++ tests.
 
 ## Call it
 Compile this in place of render.cpp. dist/c/lightning.h explains every field.

@@ -1,13 +1,11 @@
 #!/bin/sh
-# Builds the library for C++, and runs the demo and most of the C++ tests. It runs in the package's folder.
+# Builds the library for C++, and runs the demo. It runs in the package's folder.
 set -eu
 
-sh hosts/cpp/build.sh dist hosts/cpp/tests.cpp hosts/cpp/render.cpp
+sh hosts/cpp/build.sh dist hosts/cpp/render.cpp
 
 # The header's figure for the stack only holds if no call recurses.
 if grep 'uses recursion' dist/c/lightning.h; then exit 1; fi
-
-dist/tests
 
 rm -rf dist/frames
 dist/render dist/frames > dist/render.txt

@@ -1,3 +1,3 @@
 #!/bin/sh
 # Runs the C++ tests of following a route. It runs in the package's folder.
-exec sh hosts/cpp/test.sh dist/routes attractors
+exec sh hosts/cpp/test.sh dist/routes routes attractors

@@ -1,7 +1,7 @@
 // Holds known scenes and seeds to the bolts that they gave when they were approved.
 //
 // If one of these fails, the change would alter shots that artists have signed off, so don't just
-// paste in the new numbers. hosts/cpp/tests.cpp does the same for larger scenes, as they ship.
+// paste in the new numbers. hosts/cpp/tests/approved.cpp does the same for larger scenes.
 
 import fnv
 import ../core/helpers { box, cell, spot }

@@ -1,4 +1,4 @@
-// Bolts that have a floor. hosts/cpp/tests.cpp tries floors on random scenes.
+// Bolts that have a floor. hosts/cpp/tests/floors.cpp tries floors on random scenes.
 
 import ../core/helpers { box, cell, spot }
 import ../core/scene { Scene }

@@ -1,4 +1,4 @@
-// Bolts that follow a route. hosts/cpp/tests.cpp has the large scenes, and how they look.
+// Bolts that follow a route. hosts/cpp/tests/routes.cpp has the large scenes, and how they look.
 
 import ./approved { film }
 import ../core/growth { Growth, grow }

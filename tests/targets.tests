@@ -1,4 +1,4 @@
-// Bolts that meet thin targets. hosts/cpp/tests.cpp tries the roof and the wire with more seeds.
+// Bolts that meet thin targets. hosts/cpp/tests/targets.cpp tries them with more seeds.
 //
 // The hashes are of segments and frames that artists have signed off, as in approved.tests.
 

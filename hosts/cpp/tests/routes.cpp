@@ -1,19 +1,5 @@
-// Checks the rules on what a C++ caller really gets, with geometry of its own.
-#include <pthread.h>
-
-#include <algorithm>
-#include <array>
-#include <climits>
-#include <cmath>
-#include <cstdio>
-#include <ctime>
-#include <future>
-#include <map>
-#include <set>
-#include <thread>
-
-#include "tests/support/readings.hpp"
-#include "tests/support/seeds.hpp"
+// The bolt follows a route for as long as there's a way, and still looks like lightning.
+#include "support/seeds.hpp"
 
 static double flashing_length(const std::vector<Segment> &segments) {
   double length = 0;
@@ -164,25 +150,12 @@ static void random_routes_are_followed_while_there_is_a_way() {
   for (int kind = 0; kind < 4; kind++) CHECK(outcomes[kind] > 50);
 }
 
-static void run_seed_tests() {
+int main() {
   the_zigzag_is_still_lightning();
   short_legs_fork_as_the_branching_says();
   a_route_may_double_back();
   a_hole_of_three_by_three_has_room_for_three_crossings();
   a_route_goes_around_targets();
   a_miss_ends_at_the_last_waypoint_passed();
-}
-
-static void run_other_tests() {
   random_routes_are_followed_while_there_is_a_way();
-}
-
-// Together they take over a minute, so each half has its own script.
-int main(int count, char **arguments) {
-  if (count > 1 && std::string(arguments[1]) == "seeds") {
-    run_seed_tests();
-  } else {
-    run_other_tests();
-  }
-  std::puts("The C++ tests passed.");
 }
