@@ -1,18 +1,13 @@
 import math
-import ./core/helpers { SmallRegion, box, cell, spot }
+import ./core/helpers { SmallRegion, box, cell, sky, spot }
 import ./core/scene { Attractor }
 import ./core/space { GridSize }
 import ./core/timing { FrameRate }
 import ./core/tree { Point }
 
-fn sky() -> Scene {
-  Scene {
-    size: GridSize { x: 15, y: 14, z: 1 },
-    origin: cell(7, 13, 0),
-    obstacles: [box(cell(5, 6, 0), cell(9, 7, 0))],
-    targets: [box(cell(0, 0, 0), cell(14, 0, 0))],
-    branching: 1.0,
-  }
+// A small flat bolt with many branches, which has to go around a roof.
+fn thicket() -> Scene {
+  Scene { ..sky(15, 14, 1), obstacles: [box(cell(5, 6, 0), cell(9, 7, 0))], branching: 1.0 }
 }
 
 // It grows for three frames. Its second flash lasts 50 microseconds, in the middle of frame 102.
@@ -34,7 +29,7 @@ fn film() -> Timing {
 fn Frame.flash(self) -> Int { @segments.sum(segment => segment.flash) }
 
 test "the bolt grows, strikes on cue, and flashes again between two frames" {
-  bolt = Bolt.new(sky(), film(), 4)
+  bolt = Bolt.new(thicket(), film(), 4)
   expect bolt.outcome() == :struck(0)
   expect bolt.frame_range() == FrameRange { first: 97, last: 102 }
 
@@ -46,7 +41,7 @@ test "the bolt grows, strikes on cue, and flashes again between two frames" {
 }
 
 test "once the branches have faded, a flash shows one unbroken path to the target" {
-  bolt = Bolt.new(sky(), film(), 4)
+  bolt = Bolt.new(thicket(), film(), 4)
   path = bolt.frame(102).segments
   expect path.size < bolt.frame(100).segments.size
   for at, segment in path {
@@ -57,7 +52,7 @@ test "once the branches have faded, a flash shows one unbroken path to the targe
 }
 
 test "a flash during the afterglow leaves the branches as they were" {
-  (lit, calm) = with_other_flashes(sky(), film(), [], 0, 4, 100)
+  (lit, calm) = with_other_flashes(thicket(), film(), [], 0, 4, 100)
   expect lit.segments.size == calm.segments.size
   expect lit.segments.any(segment => segment.flash == 0 and segment.brightness > 0)
   for at, segment in lit.segments {
@@ -66,7 +61,7 @@ test "a flash during the afterglow leaves the branches as they were" {
 }
 
 test "a flash is equally bright all along the channel" {
-  path = Bolt.new(Scene { ..sky(), seed: each(1, 2, 3) }, film(), 4).frame(102).segments
+  path = Bolt.new(Scene { ..thicket(), seed: each(1, 2, 3) }, film(), 4).frame(102).segments
   lengths = path.map(segment => F64(segment.from.distance_squared(segment.to)).sqrt())
   per_unit = 300_001.0 / math.sum_of(lengths, length => length)
   for at, segment in path {
@@ -75,19 +70,19 @@ test "a flash is equally bright all along the channel" {
 }
 
 test "a slow flash near the target is still joined to the origin" {
-  path = Bolt.new(sky(), Timing { ..film(), travel_time: 400_000 }, 4).frame(101).segments
+  path = Bolt.new(thicket(), Timing { ..film(), travel_time: 400_000 }, 4).frame(101).segments
   expect path[0].brightness == 0 and path[0].parent is none
   expect path[path.size - 1].flash > 0
 }
 
 test "a bolt that misses glows, but never flashes" {
-  frames = Bolt.new(Scene { ..sky(), max_segments: 9 }, film(), 4).all_frames()
+  frames = Bolt.new(Scene { ..thicket(), max_segments: 9 }, film(), 4).all_frames()
   expect frames.sum(frame => frame.brightness) == 100_000
   expect frames.sum(frame => frame.flash()) == 0
 }
 
 test "a bolt with nothing to draw it stays dark" {
-  bolt = Bolt.new(Scene { ..sky(), targets: [] }, film(), 4)
+  bolt = Bolt.new(Scene { ..thicket(), targets: [] }, film(), 4)
   expect bolt.outcome() == :fizzled
   expect bolt.all_frames().all(frame => frame.segments.is_empty())
 }
@@ -145,7 +140,7 @@ test "a flash on the edge of a frame is in just that frame" {
     flashes: [Flash { delay, duration: 0, brightness: 1 }],
   }
 
-  bolt = Bolt.new(sky(), timing, 4)
+  bolt = Bolt.new(thicket(), timing, 4)
   for other in 98..104 { expect bolt.frame(other).flash() == Int(other == number) }
 }
 
@@ -162,7 +157,7 @@ test "frames that are shorter than a microsecond add up too" {
     ],
   }
 
-  frames = Bolt.new(sky(), timing, 4).all_frames()
+  frames = Bolt.new(thicket(), timing, 4).all_frames()
   expect frames.sum(frame => frame.flash()) == 1021
   expect frames.sum(frame => frame.brightness) == 101_021
 }
@@ -179,12 +174,12 @@ test "the largest numbers add up too" {
     flashes: List.filled(3, Flash { delay: most, duration: most, brightness: most }),
   }
 
-  expect Bolt.new(sky(), timing, 4).all_frames().sum(frame => frame.brightness) == 4 * Int(most)
+  expect Bolt.new(thicket(), timing, 4).all_frames().sum(frame => frame.brightness) == 4 * Int(most)
 }
 
 test "a light follows the growing bolt to its place, and then stays there" {
   max_lights = each(u32(1), u32(5))
-  frames = Bolt.new(sky(), film(), max_lights).all_frames()
+  frames = Bolt.new(thicket(), film(), max_lights).all_frames()
   for frame in frames {
     for light in frame.lights {
       expect frame.segments.any(segment => segment.to == light.position)
@@ -197,7 +192,7 @@ test "a light follows the growing bolt to its place, and then stays there" {
 }
 
 test "with lights to spare, each segment gets its own" {
-  frame = Bolt.new(sky(), film(), u32.max_value()).frame(100)
+  frame = Bolt.new(thicket(), film(), u32.max_value()).frame(100)
   expect frame.lights.size == frame.segments.size
   for segment in frame.segments {
     expect frame.lights.any(
@@ -219,14 +214,12 @@ fn Frame.matches_at(self, probe: Point) -> Bool {
 
 test "eight lights light a distant point much as the segments do" {
   probe = each(Point { x: -8000, y: 0, z: 500 }, Point { x: 7000, y: 7000, z: 12_000 })
-  for frame in Bolt.new(sky(), film(), 8).all_frames() { expect frame.matches_at(probe) }
+  for frame in Bolt.new(thicket(), film(), 8).all_frames() { expect frame.matches_at(probe) }
 }
 
 test "the lights match an early branch that the bolt later comes back to" {
   scene = Scene {
-    size: GridSize { x: 24, y: 24, z: 1 },
-    origin: cell(12, 23, 0),
-    targets: [box(cell(0, 0, 0), cell(23, 0, 0))],
+    ..sky(24, 24, 1),
     attractors: [
       Attractor { region: spot(2, 6, 0), strength: 1e9 },
       Attractor { region: spot(21, 19, 0), strength: 1e6 },
@@ -239,10 +232,10 @@ test "the lights match an early branch that the bolt later comes back to" {
 }
 
 test "a bolt needs at least one light" {
-  expect Bolt.new(sky(), film(), 0) fails :no_lights_allowed
+  expect Bolt.new(thicket(), film(), 0) fails :no_lights_allowed
 }
 
 test "a frame rate with a 0 in it is refused" {
   rate = each(FrameRate { frames: 0, seconds: 1 }, FrameRate { frames: 24, seconds: 0 })
-  expect Bolt.new(sky(), Timing { ..film(), rate }, 4) fails :zero_in_frame_rate
+  expect Bolt.new(thicket(), Timing { ..film(), rate }, 4) fails :zero_in_frame_rate
 }

@@ -1,13 +1,24 @@
-// Short ways for tests to write cells and regions, and to search a small grid.
+// Short ways for tests to write cells, regions and scenes, and to search a small grid.
 
 import ./scene { Scene }
-import ./space { Cell, Region }
+import ./space { Cell, GridSize, Region }
 
 pub fn cell(x: Int, y: Int, z: Int) -> Cell { Cell { x: i32(x), y: i32(y), z: i32(z) } }
 
 pub fn box(low: Cell, high: Cell) -> Region { Region { low, high } }
 
 pub fn spot(x: Int, y: Int, z: Int) -> Region { box(cell(x, y, z), cell(x, y, z)) }
+
+pub fn around(x: Int, y: Int, z: Int) -> Region { cell(x, y, z).around(1) }
+
+// An empty grid, with the origin in the middle of its top, and the ground as its target.
+pub fn sky(x: u16, y: u16, z: u16) -> Scene {
+  Scene {
+    size: GridSize { x, y, z },
+    origin: cell(x / 2, y - 1, z / 2),
+    targets: [box(cell(0, 0, 0), cell(x - 1, 0, z - 1))],
+  }
+}
 
 pub fn cells_of(region: Region) -> List<Cell> {
   var cells = List<Cell>()

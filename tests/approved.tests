@@ -4,7 +4,7 @@
 // paste in the new numbers. hosts/cpp/tests/approved.cpp does the same for larger scenes.
 
 import fnv
-import ../core/helpers { box, cell, spot }
+import ../core/helpers { box, cell, sky, spot }
 import ../core/scene { Attractor, Scene }
 import ../core/space { GridSize }
 import ../core/timing { Flash, FrameRate, Timing }
@@ -27,20 +27,13 @@ pub fn film() -> Timing {
 }
 
 fn roofed() -> Scene {
-  Scene {
-    size: GridSize { x: 14, y: 18, z: 9 },
-    origin: cell(7, 17, 4),
-    obstacles: [box(cell(4, 8, 2), cell(9, 9, 6))],
-    targets: [box(cell(0, 0, 0), cell(13, 0, 8))],
-  }
+  Scene { ..sky(14, 18, 9), obstacles: [box(cell(4, 8, 2), cell(9, 9, 6))] }
 }
 
 test "a small bolt keeps every joint where it was approved" {
   scene = Scene {
-    size: GridSize { x: 7, y: 7, z: 3 },
-    origin: cell(3, 6, 1),
+    ..sky(7, 7, 3),
     obstacles: [box(cell(2, 3, 0), cell(4, 3, 2))],
-    targets: [box(cell(0, 0, 0), cell(6, 0, 2))],
     branching: 1.0,
     seed: 15,
   }

@@ -1,20 +1,13 @@
 // Bolts that have a floor. hosts/cpp/tests/floors.cpp tries floors on random scenes.
 
-import ../core/helpers { box, cell, spot }
+import ../core/helpers { around, cell, sky, spot }
 import ../core/scene { Scene }
 import ../core/space { GridSize }
 import ../core/timing { Flash, FrameRate, Timing }
 import ../core/tree { Point }
 import ../lightning { Bolt, Frame, with_and_without_floor }
 
-fn sky() -> Scene {
-  Scene {
-    size: GridSize { x: 64, y: 64, z: 64 },
-    origin: cell(32, 63, 32),
-    targets: [box(cell(0, 0, 0), cell(63, 0, 63))],
-    seed: 7,
-  }
-}
+fn usual_scene() -> Scene { Scene { ..sky(64, 64, 64), seed: 7 } }
 
 fn tunnel() -> Scene {
   Scene {
@@ -46,7 +39,7 @@ fn listed(frame: Frame) -> Text {
 }
 
 test "a light is only switched off once the floor is above it" {
-  bolt = Bolt.new(sky(), film(), 8)
+  bolt = Bolt.new(usual_scene(), film(), 8)
   expect listed(bolt.frame(1004)) == "3: 415, 6: 16422"
   expect bolt.with_floor(415).frame(1004) == bolt.frame(1004)
 
@@ -56,7 +49,7 @@ test "a light is only switched off once the floor is above it" {
 }
 
 test "a light that's off in one frame may be on in the next" {
-  bolt = Bolt.new(sky(), film(), 8)
+  bolt = Bolt.new(usual_scene(), film(), 8)
   floored = bolt.with_floor(10_000)
   expect listed(bolt.frame(1005)) == "3: 25344, 6: 28026, 7: 3201"
   expect listed(floored.frame(1005)) == "3: 28545, 6: 28026"
@@ -69,7 +62,7 @@ test "a light that's off in one frame may be on in the next" {
 }
 
 test "each dim light goes to its own nearest, and the segments stay as they were" {
-  (floored, plain) = with_and_without_floor(sky(), film(), 8, 20_000, 1009)
+  (floored, plain) = with_and_without_floor(usual_scene(), film(), 8, 20_000, 1009)
   expect listed(plain)
     == "0: 11026, 1: 26993, 2: 48158, 3: 15985, 4: 40743, 5: 44601, 6: 12239, 7: 17324"
 
@@ -78,7 +71,7 @@ test "each dim light goes to its own nearest, and the segments stay as they were
 }
 
 test "one light may take over a whole flash, even if it doesn't reach the floor itself" {
-  bolt = Bolt.new(sky(), film(), 8)
+  bolt = Bolt.new(usual_scene(), film(), 8)
   expect bolt.frame(1014).lights[0].brightness == 326_246
 
   for floor in [u32(300_000), u32(326_247), u32.max_value()] {
@@ -89,9 +82,8 @@ test "one light may take over a whole flash, even if it doesn't reach the floor 
 }
 
 test "on a route, two dim lights that are each other's nearest both go off" {
-  route =
-    [(12, 52), (50, 42), (14, 30), (52, 18), (20, 8)].map(((x, y)) => spot(x, y, 32).widened(1))
-  bolt = Bolt.new(Scene { ..sky(), route }, film(), 8)
+  route = [(12, 52), (50, 42), (14, 30), (52, 18), (20, 8)].map(((x, y)) => around(x, y, 32))
+  bolt = Bolt.new(Scene { ..usual_scene(), route }, film(), 8)
   expect listed(bolt.frame(1006)) == "1: 36627, 2: 35664, 3: 3592, 4: 1997, 6: 26147, 7: 33846"
   expect listed(bolt.with_floor(5000).frame(1006)) == "1: 36627, 2: 41253, 6: 26147, 7: 33846"
 }
@@ -105,7 +97,7 @@ test "of two lights that are exactly as near, the lower id takes over" {
 }
 
 test "a floor of 0 or 1 changes no frame" {
-  bolt = Bolt.new(sky(), film(), 8)
+  bolt = Bolt.new(usual_scene(), film(), 8)
   for floored in [bolt.with_floor(0), bolt.with_floor(1)] {
     for number in 1003..=1015 { expect floored.frame(number) == bolt.frame(number) }
   }

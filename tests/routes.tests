@@ -2,7 +2,7 @@
 
 import ./approved { film }
 import ../core/growth { Growth, grow }
-import ../core/helpers { SmallRegion, box, cell, spot }
+import ../core/helpers { SmallRegion, box, cell, sky, spot }
 import ../core/scene { Attractor, Scene }
 import ../core/space { Cell, GridSize, Region }
 import ../lightning { Bolt, Frame }
@@ -55,26 +55,21 @@ test "a bolt may run out of segments before a waypoint" {
   expect bolt.passes().is_empty() and segment_count(bolt) == 5
 }
 
-fn sky() -> Scene {
-  Scene {
-    size: GridSize { x: 21, y: 20, z: 3 },
-    origin: cell(10, 19, 1),
-    targets: [box(cell(0, 0, 0), cell(20, 0, 2))],
-    route: [spot(3, 14, 1), spot(8, 6, 1)],
-  }
+fn dogleg() -> Scene {
+  Scene { ..sky(21, 20, 3), route: [spot(3, 14, 1), spot(8, 6, 1)] }
 }
 
 test "a route that the origin passes changes nothing" {
   everywhere = box(cell(-2_147_483_648, 0, 0), cell(2_147_483_647, 19, 2))
-  growth = grow(Scene { ..sky(), route: [everywhere, everywhere] })
+  growth = grow(Scene { ..dogleg(), route: [everywhere, everywhere] })
   expect growth.passes == [0, 0]
-  expect growth.tree.joints == grow(Scene { ..sky(), route: [] }).tree.joints
+  expect growth.tree.joints == grow(sky(21, 20, 3)).tree.joints
 }
 
 test "a limit on segments only cuts the bolt short" {
-  whole = grow(sky())
+  whole = grow(dogleg())
   limit = each(0, whole.passes[0], whole.passes[0] + 1, whole.passes[1], whole.tree.tip())
-  growth = grow(Scene { ..sky(), max_segments: u32(limit) })
+  growth = grow(Scene { ..dogleg(), max_segments: u32(limit) })
   expect growth.tree.joints == whole.tree.joints[..limit + 1]
   expect growth.passes == whole.passes.filter(id => id <= limit)
   expect growth.outcome == if limit == whole.tree.tip() { :struck(0) } else { :out_of_segments }
@@ -82,14 +77,14 @@ test "a limit on segments only cuts the bolt short" {
 
 test "a strong attractor is touched on the way to a waypoint, and only once" {
   lure = Attractor { region: box(cell(17, 15, 0), cell(19, 17, 2)), strength: 1e6 }
-  growth = grow(Scene { ..sky(), attractors: [lure], branching: 0.0, seed: each(1, 2, 3) })
+  growth = grow(Scene { ..dogleg(), attractors: [lure], branching: 0.0, seed: each(1, 2, 3) })
   expect growth.outcome == :struck(0)
   expect growth.tree.joints[..growth.passes[0]].any(joint => lure.region.has(joint.cell))
   expect not growth.tree.joints[growth.passes[0]..].any(joint => lure.region.has(joint.cell))
 }
 
 test "an attractor that's buried, in a target or outside the grid changes nothing" {
-  scene = Scene { ..sky(), obstacles: [spot(19, 12, 1)], seed: u64(each(0..10)) }
+  scene = Scene { ..dogleg(), obstacles: [spot(19, 12, 1)], seed: u64(each(0..10)) }
   region = each(spot(19, 12, 1), spot(19, 0, 1), spot(30, 12, 1))
   lured = Scene { ..scene, attractors: [Attractor { region, strength: 1000.0 }] }
   expect grow(lured).tree.joints == grow(scene).tree.joints
@@ -97,14 +92,14 @@ test "an attractor that's buried, in a target or outside the grid changes nothin
 
 test "a near waypoint is reached by a long way around" {
   wall = box(cell(1, 17, 0), cell(20, 17, 2))
-  scene = Scene { ..sky(), origin: cell(19, 18, 1), route: [spot(19, 16, 1)] }
+  scene = Scene { ..dogleg(), origin: cell(19, 18, 1), route: [spot(19, 16, 1)] }
   growth = grow(each(Scene { ..scene, obstacles: [wall] }, Scene { ..scene, targets: [wall] }))
   expect growth.passes.size == 1 and growth.outcome is :struck(_)
 }
 
 test "it keeps clear of a later waypoint, even if it has to cross a wider one" {
   route = [spot(10, 3, 1), spot(10, 14, 1), box(cell(0, 8, 0), cell(20, 10, 2))]
-  growth = grow(Scene { ..sky(), route, branching: 1.0, seed: each(1, 2, 3) })
+  growth = grow(Scene { ..dogleg(), route, branching: 1.0, seed: each(1, 2, 3) })
   expect growth.outcome == :struck(0)
   expect not growth.tree.joints[..growth.passes[0]].any(
     joint => route[1].widened(1).has(joint.cell)
@@ -114,7 +109,7 @@ test "it keeps clear of a later waypoint, even if it has to cross a wider one" {
 test "it takes a far door, and leaves the near one that's a later waypoint" {
   door = spot(2, 17, 1)
   scene = Scene {
-    ..sky(),
+    ..dogleg(),
     origin: cell(2, 19, 1),
     obstacles: box(cell(0, 17, 0), cell(18, 17, 2)).without(door.low),
     targets: [spot(0, 19, 1)],
@@ -128,14 +123,14 @@ test "it takes a far door, and leaves the near one that's a later waypoint" {
 test "it leaves room in a waypoint that it has to come back to" {
   pair = box(cell(9, 15, 1), cell(10, 15, 1))
   route = [pair, spot(4, 15, 1), pair]
-  growth = grow(Scene { ..sky(), origin: cell(16, 15, 1), route, seed: each(1, 2, 3) })
+  growth = grow(Scene { ..dogleg(), origin: cell(16, 15, 1), route, seed: each(1, 2, 3) })
   expect growth.passes.size == 3
 }
 
 test "it doesn't pass a waypoint in a dead end, if it has a choice nearby" {
   shaft = spot(10, 12, 1)
   scene = Scene {
-    ..sky(),
+    ..dogleg(),
     obstacles: box(cell(8, 11, 0), cell(12, 12, 2)).without(shaft.low),
     route: [box(shaft.low, cell(13, 12, 1))],
     seed: u64(each(0..10)),
@@ -148,7 +143,7 @@ test "it doesn't pass a waypoint in a dead end, if it has a choice nearby" {
 fn two_holes() -> Scene {
   (first, second) = (cell(4, 10, 1), cell(10, 10, 1))
   Scene {
-    ..sky(),
+    ..dogleg(),
     obstacles: box(cell(0, 10, 0), cell(20, 10, 2))
       .without(first)
       .flat_map(side => side.without(second)),
@@ -173,7 +168,7 @@ test "a bolt that runs out of segments just short of a small later waypoint keep
 fn door_taken(first: Region, second: Region) -> Size? {
   wall = List.filled_by(21, x => spot(x, 10, 0))
   scene = Scene {
-    ..sky(),
+    ..dogleg(),
     size: GridSize { x: 21, y: 20, z: 1 },
     origin: cell(2, 19, 0),
     obstacles: wall.filter(each => each.is_beside(first) and each.is_beside(second)),
