@@ -1,5 +1,5 @@
 import math
-import ./core/helpers { SmallRegion, box, cell, sky, spot }
+import ./core/helpers { SmallRegion, box, cell, clear_of, sky, spot }
 import ./core/scene { Attractor }
 import ./core/space { GridSize }
 import ./core/timing { FrameRate }
@@ -102,7 +102,7 @@ test "at any rate, the frames add up to just the light that was asked for" (
   extra_lights: u8,
 ) {
   origin = cell(0, 0, 0)
-  obstacles = [wall.region()].filter(region => not region.has(origin))
+  obstacles = clear_of(origin, [wall])
   targets = [box(cell(4, 4, 0), cell(4, 4, 1))]
   scene = Scene { size: GridSize { x: 5, y: 5, z: 2 }, origin, obstacles, targets, seed }
   timing = Timing {

@@ -1,4 +1,4 @@
-import ./helpers { SmallRegion, box, cell, flood, sky, spot }
+import ./helpers { SmallRegion, box, cell, clear_of, has_way, sky, spot }
 import ./scene { Attractor }
 import ./space { GridSize, Region }
 
@@ -19,15 +19,14 @@ test "it strikes just when there's a way to a target" (
   scene = Scene {
     size: GridSize { x: 6, y: 5, z: 3 },
     origin,
-    obstacles: walls.map(each => each.region()).filter(region => not region.has(origin)),
-    targets: goals.map(each => each.region()).filter(region => not region.has(origin)),
+    obstacles: clear_of(origin, walls),
+    targets: clear_of(origin, goals),
     attractors: if lure is some(drawn) { [Attractor { region: drawn.region() }] } else { [] },
     seed,
   }
 
   growth = grow(scene)
-  has_way = flood(scene).any(at => scene.targets.any(target => target.has(at)))
-  expect (growth.outcome is :struck(_)) == has_way
+  expect (growth.outcome is :struck(_)) == has_way(scene, scene.targets)
   for joint in growth.tree.joints[..growth.tree.tip()] {
     expect not scene.targets.any(target => target.has(joint.cell))
   }
@@ -42,7 +41,7 @@ test "with no target, it touches every attractor that it can reach" (
   scene = Scene {
     size: GridSize { x: 6, y: 5, z: 3 },
     origin,
-    obstacles: walls.map(each => each.region()).filter(region => not region.has(origin)),
+    obstacles: clear_of(origin, walls),
     attractors: lures.map(((drawn, power)) => Attractor {
       region: drawn.region(),
       strength: F32(power) + 0.001,
@@ -50,11 +49,11 @@ test "with no target, it touches every attractor that it can reach" (
     seed,
   }
 
-  (growth, reachable) = (grow(scene), flood(scene))
+  growth = grow(scene)
   expect growth.outcome == :fizzled
   for attractor in scene.attractors {
     is_touched = growth.tree.joints.any(joint => attractor.region.has(joint.cell))
-    expect is_touched == reachable.any(at => attractor.region.has(at))
+    expect is_touched == has_way(scene, [attractor.region])
   }
 }
 

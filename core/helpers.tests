@@ -31,21 +31,25 @@ pub fn cells_of(region: Region) -> List<Cell> {
   cells
 }
 
-// The plain way to find every cell that has a path from the origin.
-pub fn flood(scene: Scene) -> List<Cell> {
-  open = cells_of(scene.size.region()).filter(at => not scene.obstacles.any(each => each.has(at)))
+// The plain way to tell whether a chain of cells that share faces leads from the origin into any of
+// the goals, around the obstacles.
+pub fn has_way(scene: Scene, goals: [Region]) -> Bool {
   var found: List<Cell> = [scene.origin], next = 0
   while next < found.size {
-    from = found[next]
-    for to in open {
-      gap = (to.x - from.x).abs() + (to.y - from.y).abs() + (to.z - from.z).abs()
-      if gap == 1 { _ = found.push_unique(to) }
+    at = found[next]
+    if goals.any(goal => goal.has(at)) { return true }
+
+    for (x, y, z) in [(1, 0, 0), (-1, 0, 0), (0, 1, 0), (0, -1, 0), (0, 0, 1), (0, 0, -1)] {
+      to = cell(at.x + x, at.y + y, at.z + z)
+      if scene.size.region().has(to) and not scene.obstacles.any(each => each.has(to)) {
+        _ = found.push_unique(to)
+      }
     }
 
     next += 1
   }
 
-  found
+  false
 }
 
 // A generated region that's near a small grid, and may hang over its edge.
@@ -55,4 +59,12 @@ pub type Extra = Int where 0 <= it <= 3
 
 pub fn SmallRegion.region(self) -> Region {
   box(cell(@x, @y, @z), cell(@x + @width, @y + @height, @z + @depth))
+}
+
+// A generated list of no more than this many.
+pub type Few<most> = List<SmallRegion> where it.size <= most
+
+// Leaves out the regions that have the origin, as a scene's obstacles and targets must.
+pub fn clear_of(origin: Cell, drawn: [SmallRegion]) -> List<Region> {
+  drawn.map(each => each.region()).filter(region => not region.has(origin))
 }

@@ -1,4 +1,4 @@
-import ./helpers { SmallRegion, box, cell, flood, spot }
+import ./helpers { Few, SmallRegion, box, cell, clear_of, has_way, spot }
 import ./scene { Scene }
 import ./space { GridSize }
 
@@ -18,25 +18,21 @@ test "a region that isn't picked doesn't open one that it overlaps" {
   expect avoidable(regions, cell(2, 2, 0), spot(2, 0, 0), doors()) == [regions[0]]
 }
 
-type Few = List<SmallRegion> where it.size <= 8
-
 test "it picks what a search of the grid for each region would" (
-  walls: Few,
-  drawn: Few,
+  walls: Few<8>,
+  drawn: Few<8>,
   end: SmallRegion,
   is_flat: Bool,
 ) {
   (origin, goal) = (cell(1, 0, 0), end.region())
   size = GridSize { x: 6, y: 5, z: if is_flat { 1 } else { 3 } }
-  obstacles = walls.map(each => each.region()).filter(region => not region.has(origin))
+  obstacles = clear_of(origin, walls)
   regions = drawn.map(each => each.region())
 
   var picked = List<Region>()
   for region in regions {
     shut = (picked + [region]).flat_map(each => each.without(origin))
-    if flood(Scene { size, origin, obstacles: obstacles + shut }).any(at => goal.has(at)) {
-      picked.push(region)
-    }
+    if has_way(Scene { size, origin, obstacles: obstacles + shut }, [goal]) { picked.push(region) }
   }
 
   expect avoidable(regions, origin, goal, Space.new(size, obstacles)) == picked

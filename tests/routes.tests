@@ -2,7 +2,7 @@
 
 import ./approved { film }
 import ../core/growth { Growth, grow }
-import ../core/helpers { SmallRegion, box, cell, sky, spot }
+import ../core/helpers { Few, SmallRegion, box, cell, clear_of, has_way, sky, spot }
 import ../core/scene { Attractor, Scene }
 import ../core/space { Cell, GridSize, Region }
 import ../lightning { Bolt, Frame }
@@ -191,30 +191,17 @@ test "only a waypoint's cells in the grid count toward its being small" {
   expect door_taken(far, near) == 0
 }
 
-// The plain way to tell whether a way leads from a joint into any of the goals.
-fn has_way(scene: Scene, growth: Growth, from: Size, goals: [Region], walls: [Region]) -> Bool {
-  var found: List<Cell> = [growth.tree.joints[from].cell], next = 0
-  while next < found.size {
-    at = found[next]
-    for (x, y, z) in [(1, 0, 0), (-1, 0, 0), (0, 1, 0), (0, -1, 0), (0, 0, 1), (0, 0, -1)] {
-      to = cell(at.x + x, at.y + y, at.z + z)
-      is_closed =
-        walls.any(wall => wall.has(to)) or growth.tree.joints[..from].any(joint => joint.cell == to)
-      if scene.size.region().has(to) and not is_closed { _ = found.push_unique(to) }
-    }
-
-    next += 1
-  }
-
-  found.any(at => goals.any(goal => goal.has(at)))
+// Returns the grid as a joint found it, with these walls and the bolt so far as its obstacles.
+fn seen_from(growth: Growth, id: Size, walls: [Region]) -> Scene {
+  joints = growth.tree.joints
+  behind = joints[..id].map(joint => box(joint.cell, joint.cell))
+  Scene { size: growth.tree.space.size, origin: joints[id].cell, obstacles: walls + behind }
 }
 
-type Few = List<SmallRegion> where it.size <= 5
-
 test "it passes its waypoints in order, for just as long as there's a way" (
-  walls: Few,
-  goals: Few,
-  route: Few,
+  walls: Few<5>,
+  goals: Few<5>,
+  route: Few<5>,
   lure: SmallRegion?,
   is_flat: Bool,
   seed: u8,
@@ -223,8 +210,8 @@ test "it passes its waypoints in order, for just as long as there's a way" (
   scene = Scene {
     size: GridSize { x: 7, y: 6, z: if is_flat { 1 } else { 4 } },
     origin,
-    obstacles: walls.map(each => each.region()).filter(region => not region.has(origin)),
-    targets: goals.map(each => each.region()).filter(region => not region.has(origin)),
+    obstacles: clear_of(origin, walls),
+    targets: clear_of(origin, goals),
     attractors: if lure is some(drawn) { [Attractor { region: drawn.region() }] } else { [] },
     seed,
     route: route.map(each => each.region()),
@@ -234,7 +221,7 @@ test "it passes its waypoints in order, for just as long as there's a way" (
   joints = growth.tree.joints
   var last: Size = 0
   for at, waypoint in scene.route {
-    if not has_way(scene, growth, last, [waypoint], scene.obstacles + scene.targets) {
+    if not has_way(seen_from(growth, last, scene.obstacles + scene.targets), [waypoint]) {
       expect growth.outcome == :blocked(at) and growth.passes.size == at
       expect growth.tree.tip() == last
       return
@@ -246,7 +233,7 @@ test "it passes its waypoints in order, for just as long as there's a way" (
   }
 
   expect growth.passes.size == scene.route.size
-  if has_way(scene, growth, last, scene.targets, scene.obstacles) {
+  if has_way(seen_from(growth, last, scene.obstacles), scene.targets) {
     expect growth.outcome is :struck(_)
   } else {
     expect growth.outcome == :fizzled
