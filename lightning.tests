@@ -10,8 +10,9 @@ fn thicket() -> Scene {
   Scene { ..sky(15, 14, 1), obstacles: [box(cell(5, 6, 0), cell(9, 7, 0))], branching: 1.0 }
 }
 
-// It grows for three frames. Its second flash lasts 50 microseconds, in the middle of frame 102.
-fn film() -> Timing {
+// A frame is exactly 40,000 microseconds, so the bolt grows for three. The second flash is in the
+// middle of frame 102.
+fn round_timing() -> Timing {
   Timing {
     rate: FrameRate { frames: 25, seconds: 1 },
     cue: 100,
@@ -29,7 +30,7 @@ fn film() -> Timing {
 fn Frame.flash(self) -> Int { @segments.sum(segment => segment.flash) }
 
 test "the bolt grows, strikes on cue, and flashes again between two frames" {
-  bolt = Bolt.new(thicket(), film(), 4)
+  bolt = Bolt.new(thicket(), round_timing(), 4)
   expect bolt.outcome() == :struck(0)
   expect bolt.frame_range() == FrameRange { first: 97, last: 102 }
 
@@ -41,7 +42,7 @@ test "the bolt grows, strikes on cue, and flashes again between two frames" {
 }
 
 test "once the branches have faded, a flash shows one unbroken path to the target" {
-  bolt = Bolt.new(thicket(), film(), 4)
+  bolt = Bolt.new(thicket(), round_timing(), 4)
   path = bolt.frame(102).segments
   expect path.size < bolt.frame(100).segments.size
   for at, segment in path {
@@ -52,7 +53,7 @@ test "once the branches have faded, a flash shows one unbroken path to the targe
 }
 
 test "a flash during the afterglow leaves the branches as they were" {
-  (lit, calm) = with_other_flashes(thicket(), film(), [], 0, 4, 100)
+  (lit, calm) = with_other_flashes(thicket(), round_timing(), [], 0, 4, 100)
   expect lit.segments.size == calm.segments.size
   expect lit.segments.any(segment => segment.flash == 0 and segment.brightness > 0)
   for at, segment in lit.segments {
@@ -61,7 +62,7 @@ test "a flash during the afterglow leaves the branches as they were" {
 }
 
 test "a flash is equally bright all along the channel" {
-  path = Bolt.new(Scene { ..thicket(), seed: each(1, 2, 3) }, film(), 4).frame(102).segments
+  path = Bolt.new(Scene { ..thicket(), seed: each(1, 2, 3) }, round_timing(), 4).frame(102).segments
   lengths = path.map(segment => F64(segment.from.distance_squared(segment.to)).sqrt())
   per_unit = 300_001.0 / math.sum_of(lengths, length => length)
   for at, segment in path {
@@ -70,19 +71,20 @@ test "a flash is equally bright all along the channel" {
 }
 
 test "a slow flash near the target is still joined to the origin" {
-  path = Bolt.new(thicket(), Timing { ..film(), travel_time: 400_000 }, 4).frame(101).segments
+  path =
+    Bolt.new(thicket(), Timing { ..round_timing(), travel_time: 400_000 }, 4).frame(101).segments
   expect path[0].brightness == 0 and path[0].parent is none
   expect path[path.size - 1].flash > 0
 }
 
 test "a bolt that misses glows, but never flashes" {
-  frames = Bolt.new(Scene { ..thicket(), max_segments: 9 }, film(), 4).all_frames()
+  frames = Bolt.new(Scene { ..thicket(), max_segments: 9 }, round_timing(), 4).all_frames()
   expect frames.sum(frame => frame.brightness) == 100_000
   expect frames.sum(frame => frame.flash()) == 0
 }
 
 test "a bolt with nothing to draw it stays dark" {
-  bolt = Bolt.new(Scene { ..thicket(), targets: [] }, film(), 4)
+  bolt = Bolt.new(Scene { ..thicket(), targets: [] }, round_timing(), 4)
   expect bolt.outcome() == :fizzled
   expect bolt.all_frames().all(frame => frame.segments.is_empty())
 }
@@ -135,7 +137,7 @@ test "at any rate, the frames add up to just the light that was asked for" (
 test "a flash on the edge of a frame is in just that frame" {
   (delay, number) = each((u32(39_999), 100), (u32(40_000), 101), (u32(79_999), 101))
   timing = Timing {
-    ..film(),
+    ..round_timing(),
     travel_time: 0,
     flashes: [Flash { delay, duration: 0, brightness: 1 }],
   }
@@ -146,7 +148,7 @@ test "a flash on the edge of a frame is in just that frame" {
 
 test "frames that are shorter than a microsecond add up too" {
   timing = Timing {
-    ..film(),
+    ..round_timing(),
     rate: FrameRate { frames: 3_500_000, seconds: 1 },
     growth_time: 9,
     afterglow: 2,
@@ -179,7 +181,7 @@ test "the largest numbers add up too" {
 
 test "a light follows the growing bolt to its place, and then stays there" {
   max_lights = each(u32(1), u32(5))
-  frames = Bolt.new(thicket(), film(), max_lights).all_frames()
+  frames = Bolt.new(thicket(), round_timing(), max_lights).all_frames()
   for frame in frames {
     for light in frame.lights {
       expect frame.segments.any(segment => segment.to == light.position)
@@ -192,7 +194,7 @@ test "a light follows the growing bolt to its place, and then stays there" {
 }
 
 test "with lights to spare, each segment gets its own" {
-  frame = Bolt.new(thicket(), film(), u32.max_value()).frame(100)
+  frame = Bolt.new(thicket(), round_timing(), u32.max_value()).frame(100)
   expect frame.lights.size == frame.segments.size
   for segment in frame.segments {
     expect frame.lights.any(
@@ -214,7 +216,9 @@ fn Frame.matches_at(self, probe: Point) -> Bool {
 
 test "eight lights light a distant point much as the segments do" {
   probe = each(Point { x: -8000, y: 0, z: 500 }, Point { x: 7000, y: 7000, z: 12_000 })
-  for frame in Bolt.new(thicket(), film(), 8).all_frames() { expect frame.matches_at(probe) }
+  for frame in Bolt.new(thicket(), round_timing(), 8).all_frames() {
+    expect frame.matches_at(probe)
+  }
 }
 
 test "the lights match an early branch that the bolt later comes back to" {
@@ -228,14 +232,14 @@ test "the lights match an early branch that the bolt later comes back to" {
   }
 
   probe = each(Point { x: -12_000, y: 0, z: 500 }, Point { x: 36_000, y: 24_000, z: 500 })
-  for frame in Bolt.new(scene, film(), 8).all_frames() { expect frame.matches_at(probe) }
+  for frame in Bolt.new(scene, round_timing(), 8).all_frames() { expect frame.matches_at(probe) }
 }
 
 test "a bolt needs at least one light" {
-  expect Bolt.new(thicket(), film(), 0) fails :no_lights_allowed
+  expect Bolt.new(thicket(), round_timing(), 0) fails :no_lights_allowed
 }
 
 test "a frame rate with a 0 in it is refused" {
   rate = each(FrameRate { frames: 0, seconds: 1 }, FrameRate { frames: 24, seconds: 0 })
-  expect Bolt.new(thicket(), Timing { ..film(), rate }, 4) fails :zero_in_frame_rate
+  expect Bolt.new(thicket(), Timing { ..round_timing(), rate }, 4) fails :zero_in_frame_rate
 }

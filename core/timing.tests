@@ -1,12 +1,12 @@
-const film = Timeline { rate: FrameRate { frames: 24, seconds: 1 }, cue: 100 }
+const cinema = Timeline { rate: FrameRate { frames: 24, seconds: 1 }, cue: 100 }
 
 fn frames_of(pulse: Pulse, first: Int, count: Size) -> List<Int> {
-  List.filled_by(count, at => pulse.within(film.window(first + at)))
+  List.filled_by(count, at => pulse.within(cinema.window(first + at)))
 }
 
 test "frames are counted from the cue, and don't drift" {
-  expect film.window(100) == Window { from: 0, to: 41_666 }
-  expect film.window(99) == Window { from: -41_667, to: 0 }
+  expect cinema.window(100) == Window { from: 0, to: 41_666 }
+  expect cinema.window(99) == Window { from: -41_667, to: 0 }
 
   video = Timeline { rate: FrameRate { frames: 24_000, seconds: 1001 }, cue: 0 }
   expect video.window(24_000_000).from == 1_001_000_000_000

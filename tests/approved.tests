@@ -3,28 +3,11 @@
 // If one of these fails, the change would alter shots that artists have signed off, so don't just
 // paste in the new numbers. hosts/cpp/tests/approved.cpp does the same for larger scenes.
 
-import fnv
+import ./fixtures { approved_timing, bolt_in, hash, hash_of_shape, on_cue }
 import ../core/helpers { box, cell, sky, spot }
 import ../core/scene { Attractor, Scene }
 import ../core/space { GridSize }
-import ../core/timing { Flash, FrameRate, Timing }
 import ../lightning { Bolt }
-
-// Every segment glows in frame 100, which is the cue.
-pub fn film() -> Timing {
-  Timing {
-    rate: FrameRate { frames: 24_000, seconds: 1001 },
-    cue: 100,
-    growth_time: 130_000,
-    afterglow: 60_000,
-    leader_brightness: 10_000_000,
-    travel_time: 30_000,
-    flashes: [
-      Flash { delay: 0, duration: 50_000, brightness: 9_000_000 },
-      Flash { delay: 140_000, duration: 50, brightness: 3_000_001 },
-    ],
-  }
-}
 
 fn roofed() -> Scene {
   Scene { ..sky(14, 18, 9), obstacles: [box(cell(4, 8, 2), cell(9, 9, 6))] }
@@ -39,7 +22,7 @@ test "a small bolt keeps every joint where it was approved" {
   }
 
   // Each line has the position of a segment's parent in this list, and then the segment's end.
-  segments = Bolt.new(scene, film(), 4).frame(100).segments
+  segments = on_cue(Bolt.new(scene, approved_timing(), 4))
   expect segments.map(each => "{each.parent else -1}: {each.to.x} {each.to.y} {each.to.z}") == [
     "-1: 2233 5563 1292", "0: 1768 4596 1489", "1: 1405 3439 2227", "1: 757 3277 758",
     "2: 1284 2570 2365", "2: 1520 2725 1807", "3: 304 2364 846", "4: 848 1645 2174",
@@ -67,14 +50,11 @@ fn Shot.scene(self) -> Scene {
 
 // One small bolt can come through a slight retuning unchanged, so each shot has several.
 fn Shot.bolts(self) -> List<Bolt> {
-  [0, 7, 42, 2027, u64.max_value()].map(seed => Bolt.new(Scene { ..@scene(), seed }, film(), 5))
+  [0, 7, 42, 2027, u64.max_value()].map(seed => bolt_in(Scene { ..@scene(), seed }))
 }
 
 // The shape and the light are hashed apart, so that a failure says which of them changed.
-fn shape_of(shot: Shot) -> u64 {
-  segments = shot.bolts().flat_map(bolt => bolt.frame(100).segments)
-  hash(segments.flat_map(each => [each.id, each.parent else -1, each.to.x, each.to.y, each.to.z]))
-}
+fn shape_of(shot: Shot) -> u64 { hash_of_shape(shot.bolts().flat_map(bolt => on_cue(bolt))) }
 
 fn light_of(shot: Shot) -> u64 {
   var numbers = List<Int>()
@@ -92,8 +72,6 @@ fn light_of(shot: Shot) -> u64 {
 
   hash(numbers)
 }
-
-pub fn hash(numbers: [Int]) -> u64 { fnv.hash_64(numbers.map(number => "{number}").join(" ")) }
 
 test shape_of {
   :plain     => 0x10c9edad5171c165

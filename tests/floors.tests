@@ -1,37 +1,10 @@
 // Bolts that have a floor. hosts/cpp/tests/floors.cpp tries floors on random scenes.
 
-import ../core/helpers { around, cell, sky, spot }
+import ./fixtures { tunnel, usual_scene, usual_timing }
+import ../core/helpers { around }
 import ../core/scene { Scene }
-import ../core/space { GridSize }
-import ../core/timing { Flash, FrameRate, Timing }
 import ../core/tree { Point }
 import ../lightning { Bolt, Frame, with_and_without_floor }
-
-fn usual_scene() -> Scene { Scene { ..sky(64, 64, 64), seed: 7 } }
-
-fn tunnel() -> Scene {
-  Scene {
-    size: GridSize { x: 1, y: 10, z: 1 },
-    origin: cell(0, 9, 0),
-    targets: [spot(0, 0, 0)],
-    seed: 346_715,
-  }
-}
-
-fn film() -> Timing {
-  Timing {
-    rate: FrameRate { frames: 24, seconds: 1 },
-    cue: 1010,
-    growth_time: 250_000,
-    afterglow: 100_000,
-    leader_brightness: 1_000_000,
-    travel_time: 100,
-    flashes: [
-      Flash { delay: 0, duration: 60_000, brightness: 5_000_000 },
-      Flash { delay: 190_000, duration: 200, brightness: 2_000_000 },
-    ],
-  }
-}
 
 // Writes each light as its id, a colon and its brightness.
 fn listed(frame: Frame) -> Text {
@@ -39,7 +12,7 @@ fn listed(frame: Frame) -> Text {
 }
 
 test "a light is only switched off once the floor is above it" {
-  bolt = Bolt.new(usual_scene(), film(), 8)
+  bolt = Bolt.new(usual_scene(), usual_timing(), 8)
   expect listed(bolt.frame(1004)) == "3: 415, 6: 16422"
   expect bolt.with_floor(415).frame(1004) == bolt.frame(1004)
 
@@ -49,7 +22,7 @@ test "a light is only switched off once the floor is above it" {
 }
 
 test "a light that's off in one frame may be on in the next" {
-  bolt = Bolt.new(usual_scene(), film(), 8)
+  bolt = Bolt.new(usual_scene(), usual_timing(), 8)
   floored = bolt.with_floor(10_000)
   expect listed(bolt.frame(1005)) == "3: 25344, 6: 28026, 7: 3201"
   expect listed(floored.frame(1005)) == "3: 28545, 6: 28026"
@@ -62,7 +35,7 @@ test "a light that's off in one frame may be on in the next" {
 }
 
 test "each dim light goes to its own nearest, and the segments stay as they were" {
-  (floored, plain) = with_and_without_floor(usual_scene(), film(), 8, 20_000, 1009)
+  (floored, plain) = with_and_without_floor(usual_scene(), usual_timing(), 8, 20_000, 1009)
   expect listed(plain)
     == "0: 11026, 1: 26993, 2: 48158, 3: 15985, 4: 40743, 5: 44601, 6: 12239, 7: 17324"
 
@@ -71,7 +44,7 @@ test "each dim light goes to its own nearest, and the segments stay as they were
 }
 
 test "one light may take over a whole flash, even if it doesn't reach the floor itself" {
-  bolt = Bolt.new(usual_scene(), film(), 8)
+  bolt = Bolt.new(usual_scene(), usual_timing(), 8)
   expect bolt.frame(1014).lights[0].brightness == 326_246
 
   for floor in [u32(300_000), u32(326_247), u32.max_value()] {
@@ -83,13 +56,13 @@ test "one light may take over a whole flash, even if it doesn't reach the floor 
 
 test "on a route, two dim lights that are each other's nearest both go off" {
   route = [(12, 52), (50, 42), (14, 30), (52, 18), (20, 8)].map(((x, y)) => around(x, y, 32))
-  bolt = Bolt.new(Scene { ..usual_scene(), route }, film(), 8)
+  bolt = Bolt.new(Scene { ..usual_scene(), route }, usual_timing(), 8)
   expect listed(bolt.frame(1006)) == "1: 36627, 2: 35664, 3: 3592, 4: 1997, 6: 26147, 7: 33846"
   expect listed(bolt.with_floor(5000).frame(1006)) == "1: 36627, 2: 41253, 6: 26147, 7: 33846"
 }
 
 test "of two lights that are exactly as near, the lower id takes over" {
-  bolt = Bolt.new(tunnel(), film(), 9)
+  bolt = Bolt.new(tunnel(346_715), usual_timing(), 9)
   expect listed(bolt.frame(1009))
     == "1: 28583, 2: 27981, 3: 13796, 4: 30164, 5: 21362, 6: 29100, 7: 13790, 8: 23262"
 
@@ -97,14 +70,15 @@ test "of two lights that are exactly as near, the lower id takes over" {
 }
 
 test "a floor of 0 or 1 changes no frame" {
-  bolt = Bolt.new(usual_scene(), film(), 8)
+  bolt = Bolt.new(usual_scene(), usual_timing(), 8)
   for floored in [bolt.with_floor(0), bolt.with_floor(1)] {
     for number in 1003..=1015 { expect floored.frame(number) == bolt.frame(number) }
   }
 }
 
 test "a bolt that misses loses no light to the highest floor" {
-  bolt = Bolt.new(Scene { ..tunnel(), max_segments: 6 }, film(), 9).with_floor(u32.max_value())
+  bolt = Bolt.new(Scene { ..tunnel(346_715), max_segments: 6 }, usual_timing(), 9)
+    .with_floor(u32.max_value())
   expect bolt.outcome() == :out_of_segments
 
   frames = bolt.all_frames()

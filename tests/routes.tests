@@ -1,58 +1,49 @@
 // Bolts that follow a route. hosts/cpp/tests/routes.cpp has the large scenes, and how they look.
 
-import ./approved { film }
+import ./fixtures { approved_timing, bolt_in, on_cue, tunnel }
 import ../core/growth { Growth, grow }
 import ../core/helpers { Few, SmallRegion, box, cell, clear_of, has_way, sky, spot }
 import ../core/scene { Attractor, Scene }
-import ../core/space { Cell, GridSize, Region }
-import ../lightning { Bolt, Frame }
+import ../core/space { GridSize, Region }
+import ../lightning { Frame }
 
-// Segment n ends at y = 9 - n. Each waypoint is given by its lowest and highest y.
-fn tunnel(route: [(Int, Int)]) -> Scene {
-  Scene {
-    size: GridSize { x: 1, y: 10, z: 1 },
-    origin: cell(0, 9, 0),
-    targets: [spot(0, 0, 0)],
-    route: route.map(((low, high)) => box(cell(0, low, 0), cell(0, high, 0))),
-    seed: u64(each(0..30)),
-  }
+// Each waypoint is given by its lowest and highest y.
+fn tunnel_through(waypoints: [(Int, Int)]) -> Scene {
+  route = waypoints.map(((low, high)) => box(cell(0, low, 0), cell(0, high, 0)))
+  Scene { ..tunnel(u64(each(0..30))), route }
 }
-
-fn bolt_in(scene: Scene) -> Bolt { Bolt.new(scene, film(), 5) }
-
-fn segment_count(bolt: Bolt) -> Int { bolt.frame(film().cue).segments.size }
 
 fn has_flash(frame: Frame) -> Bool { frame.segments.any(segment => segment.flash > 0) }
 
 test "the origin passes a waypoint, and one end may pass several" {
-  bolt = bolt_in(tunnel([(8, 9), (4, 6), (6, 7), (2, 2)]))
+  bolt = bolt_in(tunnel_through([(8, 9), (4, 6), (6, 7), (2, 2)]))
   expect bolt.passes() == [0, 3, 3, 7]
-  expect bolt.outcome() == :struck(0) and segment_count(bolt) == 9
+  expect bolt.outcome() == :struck(0) and on_cue(bolt).size == 9
 }
 
 test "a waypoint that overlaps a target is passed outside it" {
-  bolt = bolt_in(tunnel([(0, 1)]))
+  bolt = bolt_in(tunnel_through([(0, 1)]))
   expect bolt.passes() == [8]
-  expect bolt.outcome() == :struck(0) and segment_count(bolt) == 9
+  expect bolt.outcome() == :struck(0) and on_cue(bolt).size == 9
 }
 
 test "a waypoint that's all target, or outside the grid, can't be reached" {
-  bolt = bolt_in(tunnel([each((0, 0), (10, 12))]))
+  bolt = bolt_in(tunnel_through([each((0, 0), (10, 12))]))
   expect bolt.outcome() == :blocked(0) and bolt.passes().is_empty()
   expect bolt.all_frames().all(frame => frame.segments.is_empty())
 }
 
 test "a bolt that blocks itself stops at once, even at its limit, and only glows" {
-  bolt = bolt_in(Scene { ..tunnel([(3, 3), (6, 6)]), max_segments: each(none, u32.of(6)) })
-  expect bolt.outcome() == :blocked(1) and bolt.passes() == [6] and segment_count(bolt) == 6
+  bolt = bolt_in(Scene { ..tunnel_through([(3, 3), (6, 6)]), max_segments: each(none, u32.of(6)) })
+  expect bolt.outcome() == :blocked(1) and bolt.passes() == [6] and on_cue(bolt).size == 6
   expect not bolt.all_frames().any(has_flash)
-  expect bolt.all_frames().sum(frame => frame.brightness) == film().leader_brightness
+  expect bolt.all_frames().sum(frame => frame.brightness) == approved_timing().leader_brightness
 }
 
 test "a bolt may run out of segments before a waypoint" {
-  bolt = bolt_in(Scene { ..tunnel([(3, 3), (6, 6)]), max_segments: 5 })
+  bolt = bolt_in(Scene { ..tunnel_through([(3, 3), (6, 6)]), max_segments: 5 })
   expect bolt.outcome() == :out_of_segments
-  expect bolt.passes().is_empty() and segment_count(bolt) == 5
+  expect bolt.passes().is_empty() and on_cue(bolt).size == 5
 }
 
 fn dogleg() -> Scene {

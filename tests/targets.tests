@@ -2,10 +2,9 @@
 //
 // The hashes are of segments and frames that artists have signed off, as in approved.tests.
 
-import ./approved { film, hash }
+import ./fixtures { approved_timing, bolt_in, hash, hash_of_shape, on_cue }
 import ../core/helpers { box, cell }
 import ../core/scene { Attractor, Scene }
-import ../core/segments { Segment }
 import ../core/space { Cell, GridSize }
 import ../core/tree { Point }
 import ../lightning { Bolt }
@@ -32,16 +31,7 @@ fn wire(seed: u64) -> Scene {
   }
 }
 
-fn bolt_in(scene: Scene) -> Bolt { Bolt.new(scene, film(), 5) }
-
-// Returns all of a bolt's segments, so the one with the id n is at n - 1.
-fn on_cue(bolt: Bolt) -> List<Segment> { bolt.frame(film().cue).segments }
-
 fn cell_of(point: Point) -> Cell { cell(point.x / 1000, point.y / 1000, point.z / 1000) }
-
-fn hash_of_shape(segments: [Segment]) -> u64 {
-  hash(segments.flat_map(each => [each.id, each.parent else -1, each.to.x, each.to.y, each.to.z]))
-}
 
 fn hash_of_frames(bolt: Bolt) -> u64 {
   var numbers = List<u64>()
@@ -95,7 +85,7 @@ test "a branch that would cut through the wire strikes it on cue, and carries th
   expect segments[23].parent is some(parent) and segments[parent].id == 22
   expect segments.size == 24 and cell_of(segments[23].to) == cell(15, 16, 16)
   expect bolt.outcome() == :struck(0)
-  expect bolt.frame(film().cue - 1).segments.all(each => each.id != 24)
+  expect bolt.frame(approved_timing().cue - 1).segments.all(each => each.id != 24)
 
   var path = Set<Size>(), next: Size? = 23
   while next is some(at) {
@@ -105,7 +95,8 @@ test "a branch that would cut through the wire strikes it on cue, and carries th
 
   flashing = bolt.all_frames().flat_map(frame => frame.segments.filter(each => each.flash > 0))
   expect Set.of(flashing.map(each => each.id)) == path
-  expect flashing.sum(each => each.flash) == film().flashes.sum(flash => Int(flash.brightness))
+  expect flashing.sum(each => each.flash)
+    == approved_timing().flashes.sum(flash => Int(flash.brightness))
 }
 
 test "a bolt that first meets the roof by ending in it keeps its frames" {
