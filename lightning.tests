@@ -1,9 +1,11 @@
 import math
-import ./core/helpers { SmallRegion, box, cell, clear_of, sky, spot }
+import ./core/helpers { SmallRegion, around, box, cell, clear_of, sky, spot }
+import ./core/problem { describe }
 import ./core/scene { Attractor }
 import ./core/space { GridSize }
 import ./core/timing { FrameRate }
 import ./core/tree { Point }
+import ./tests/fixtures { usual_scene, usual_timing }
 
 // A small flat bolt with many branches, which has to go around a roof.
 fn thicket() -> Scene {
@@ -164,6 +166,20 @@ test "frames that are shorter than a microsecond add up too" {
   expect frames.sum(frame => frame.brightness) == 101_021
 }
 
+test "a bolt that takes no time is all in the cue's frame" {
+  flashes = [Flash { delay: 0, duration: 0, brightness: 5_000_000 }]
+  timing = Timing { ..usual_timing(), growth_time: 0, afterglow: 0, travel_time: 0, flashes }
+  bolt = Bolt.new(usual_scene(), timing, 8)
+  expect bolt.frame_range() == FrameRange { first: 1010, last: 1010 }
+
+  frame = bolt.frame(1010)
+  expect frame.segments.size == 284 and frame.segments.count(each => each.flash > 0) == 68
+  expect frame.lights.size == 8 and frame.brightness == 6_000_000
+  for number in [1009, 1011] {
+    expect bolt.frame(number) == Frame { segments: [], lights: [], brightness: 0 }
+  }
+}
+
 test "the largest numbers add up too" {
   most = u32.max_value()
   timing = Timing {
@@ -242,4 +258,50 @@ test "a bolt needs at least one light" {
 test "a frame rate with a 0 in it is refused" {
   rate = each(FrameRate { frames: 0, seconds: 1 }, FrameRate { frames: 24, seconds: 0 })
   expect Bolt.new(thicket(), Timing { ..round_timing(), rate }, 4) fails :zero_in_frame_rate
+}
+
+fn refusal(scene: Scene, timing: Timing = usual_timing(), max_lights: u32 = 8) -> Text? {
+  _ = Bolt.new(scene, timing, max_lights) catch problem { return describe(problem) }
+  none
+}
+
+test "input with every fault is refused for one at a time, in order" {
+  (inverted, top) = (box(cell(2, 2, 2), cell(1, 1, 1)), spot(32, 63, 32))
+  var scene = Scene {
+    ..usual_scene(),
+    origin: cell(32, 64, 32),
+    branching: 2.0,
+    obstacles: [top, inverted],
+    targets: usual_scene().targets + [top, inverted],
+    attractors: [
+      Attractor { region: around(10, 20, 32), strength: 0.0 },
+      Attractor { region: inverted },
+    ],
+    route: [around(32, 50, 32), inverted],
+  }
+
+  stopped = Timing { ..usual_timing(), rate: FrameRate { frames: 0, seconds: 1 } }
+  expect refusal(scene, stopped, 0) == "neither part of the frame rate may be 0"
+  expect refusal(scene, max_lights: 0)
+    == "at least one light has to be allowed, to carry the bolt's brightness"
+
+  expect refusal(scene) == "the origin is outside the grid"
+  scene.origin = usual_scene().origin
+  expect refusal(scene) == "obstacle 1 has its low corner above its high one"
+  _ = scene.obstacles.remove(1)
+  expect refusal(scene) == "target 2 has its low corner above its high one"
+  _ = scene.targets.remove(2)
+  expect refusal(scene) == "the origin is in obstacle 0"
+  _ = scene.obstacles.remove(0)
+  expect refusal(scene) == "the origin is in target 1"
+  _ = scene.targets.remove(1)
+  expect refusal(scene) == "the branching has to be from 0 to 1"
+  scene.branching = 0.5
+  expect refusal(scene) == "attractor 0 needs a finite strength above 0"
+  scene.attractors[0].strength = 1.0
+  expect refusal(scene) == "attractor 1 has its low corner above its high one"
+  _ = scene.attractors.remove(1)
+  expect refusal(scene) == "waypoint 1 has its low corner above its high one"
+  _ = scene.route.remove(1)
+  expect refusal(scene) is none
 }

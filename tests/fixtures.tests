@@ -1,10 +1,12 @@
 // The scenes and timings that tests of whole bolts share, and ways to read a bolt.
 
 import fnv
-import ../core/helpers { sky }
+import ../core/helpers { around, cell, sky }
 import ../core/scene { Scene }
 import ../core/segments { Segment }
+import ../core/space { Cell, Region }
 import ../core/timing { Flash, FrameRate, Timing }
+import ../core/tree { Point }
 import ../lightning { Bolt }
 
 // The owner's cases start from this scene and this timing.
@@ -23,6 +25,10 @@ pub fn usual_timing() -> Timing {
       Flash { delay: 190_000, duration: 200, brightness: 2_000_000 },
     ],
   }
+}
+
+pub fn zigzag() -> List<Region> {
+  [(12, 52), (50, 42), (14, 30), (52, 18), (20, 8)].map(((x, y)) => around(x, y, 32))
 }
 
 // The approved hashes are of frames with this timing, so it can't change either.
@@ -49,6 +55,14 @@ pub fn bolt_in(scene: Scene) -> Bolt { Bolt.new(scene, approved_timing(), 5) }
 // Every segment glows on the cue, so this has them all, and the one with the id n is at n - 1.
 pub fn on_cue(bolt: Bolt, timing: Timing = approved_timing()) -> List<Segment> {
   bolt.frame(timing.cue).segments
+}
+
+pub fn cell_of(point: Point) -> Cell { cell(point.x / 1000, point.y / 1000, point.z / 1000) }
+
+// How many segments a bolt has, and where the last one ends.
+pub fn ending_of(segments: [Segment]) -> (Int, [Int; 3]) {
+  end = segments[segments.size - 1].to
+  (segments.size, [end.x, end.y, end.z])
 }
 
 pub fn hash(numbers: [Int]) -> u64 { fnv.hash_64(numbers.map(number => "{number}").join(" ")) }

@@ -1,7 +1,6 @@
 // Bolts that have a floor. hosts/cpp/tests/floors.cpp tries floors on random scenes.
 
-import ./fixtures { tunnel, usual_scene, usual_timing }
-import ../core/helpers { around }
+import ./fixtures { tunnel, usual_scene, usual_timing, zigzag }
 import ../core/scene { Scene }
 import ../core/tree { Point }
 import ../lightning { Bolt, Frame, with_and_without_floor }
@@ -55,8 +54,7 @@ test "one light may take over a whole flash, even if it doesn't reach the floor 
 }
 
 test "on a route, two dim lights that are each other's nearest both go off" {
-  route = [(12, 52), (50, 42), (14, 30), (52, 18), (20, 8)].map(((x, y)) => around(x, y, 32))
-  bolt = Bolt.new(Scene { ..usual_scene(), route }, usual_timing(), 8)
+  bolt = Bolt.new(Scene { ..usual_scene(), route: zigzag() }, usual_timing(), 8)
   expect listed(bolt.frame(1006)) == "1: 36627, 2: 35664, 3: 3592, 4: 1997, 6: 26147, 7: 33846"
   expect listed(bolt.with_floor(5000).frame(1006)) == "1: 36627, 2: 41253, 6: 26147, 7: 33846"
 }

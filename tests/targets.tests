@@ -2,10 +2,10 @@
 //
 // The hashes are of segments and frames that artists have signed off, as in approved.tests.
 
-import ./fixtures { approved_timing, bolt_in, hash, hash_of_shape, on_cue }
-import ../core/helpers { box, cell }
+import ./fixtures { approved_timing, bolt_in, cell_of, ending_of, hash, hash_of_shape, on_cue }
+import ../core/helpers { around, box, cell }
 import ../core/scene { Attractor, Scene }
-import ../core/space { Cell, GridSize }
+import ../core/space { GridSize }
 import ../core/tree { Point }
 import ../lightning { Bolt }
 
@@ -30,8 +30,6 @@ fn wire(seed: u64) -> Scene {
     seed,
   }
 }
-
-fn cell_of(point: Point) -> Cell { cell(point.x / 1000, point.y / 1000, point.z / 1000) }
 
 fn hash_of_frames(bolt: Bolt) -> u64 {
   var numbers = List<u64>()
@@ -75,6 +73,19 @@ test "a segment that would cross two of the roof's cells ends in the first" {
   expect segments[17].from == Point { x: 16502, y: 17464, z: 6682 }
   expect segments.size == 18 and cell_of(segments[17].to) == cell(17, 17, 6)
   expect bolt.outcome() == :struck(17)
+}
+
+test "with no route, an attractor still pulls through the roof" {
+  (calm, lured) = (bolt_in(Scene { ..roof(4), attractors: [] }), bolt_in(roof(4)))
+  expect calm.outcome() == :struck(16) and lured.outcome() == :struck(16)
+  expect ending_of(on_cue(calm)) == (14, [16750, 16154, 2638])
+  expect ending_of(on_cue(lured)) == (14, [16340, 16750, 2154])
+}
+
+test "with a route, an attractor behind the roof is ignored" {
+  scene = Scene { ..roof(4), route: [around(8, 24, 4)] }
+  bolt = bolt_in(each(scene, Scene { ..scene, attractors: [] }))
+  expect ending_of(on_cue(bolt)) == (13, [16165, 16589, 2167])
 }
 
 test "a branch that would cut through the wire strikes it on cue, and carries the flashes" {
