@@ -5,7 +5,7 @@ part route, route_proofs
 import random { Rng }
 import ./distances { Distances, is_cut_off }
 import ./leader { Leader, choose_step }
-import ./leg { Leg, is_moved, small_among, to_spare }
+import ./leg { Leg, Planner, is_moved }
 import ./problem { Problem }
 import ./scene { Attractor, Scene }
 import ./sources { Sources }

@@ -17,67 +17,74 @@ const short_leg_reach = 16
 // bolt only goes around a larger one if it can do so within the leg's window.
 const small_waypoint = 27
 
-// Returns none if there's no way from the scene's origin to the waypoint. If some small later
-// waypoint can't be avoided, or the way around ends in a nook, the leg may also cross others.
-pub fn Leg.to(waypoint: Region, later: [Region], scene: Scene) -> Leg? {
-  claim if result is some(leg) {
-    leg.is_for(waypoint, scene)
-  } else {
-    is_cut_off(scene.origin, waypoint, scene.size, scene.obstacles + scene.targets)
-  }
+// A cell with no more open faces than this is a nook. The bolt comes in by one of them, and a
+// branch may take the other, which leaves no way on.
+const nook_faces = 2
 
-  whole = aimed_at(waypoint, scene)
-  small = small_among(later, waypoint, scene)
-  window = window_for(with_walls(whole, small)) else try window_for(whole)
-  Leg.within(window, whole, later, [])
+// What the leg to a waypoint is planned from.
+pub type Planner {
+  // The waypoint is its only target, and the real targets are among its obstacles.
+  scene: Scene,
+  // The part of each later waypoint that's in the grid.
+  later: List<Region>,
+  // Those of them that are small, on the way from the scene's origin to this waypoint.
+  pub readonly small: List<Region>,
+  // A window with a way around all of the small ones, if there's such a way.
+  window_around_small: Region?,
 }
+  claim @scene.targets.size == 1
 
-// Returns a leg that walls off the waypoints that `to_spare` picked, whatever else that costs.
-pub fn Leg.sparing(spared: [Region], waypoint: Region, later: [Region], scene: Scene) -> Leg {
-  claim result.is_for(waypoint, scene)
+pub fn Planner.new(waypoint: Region, later: [Region], take scene: Scene) -> Planner {
+  claim result.is_for(waypoint, old scene)
 
-  whole = aimed_at(waypoint, scene)
-  window = window_for(with_walls(whole, spared)) else panic("a way avoids all that are spared")
-  Leg.within(window, whole, later, spared)
-}
-
-// Returns the small later waypoints that the bolt has to stay out of. Where it can't avoid them
-// all, the one with the fewest cells comes first, and then the earliest.
-pub fn to_spare(small: [Region], waypoint: Region, scene: Scene) -> List<Region> {
-  avoidable_in(aimed_at(waypoint, scene), small.sorted_by(each => each.cell_count()))
-}
-
-// Returns the later waypoints that are small on the way from the scene's origin to this one.
-pub fn small_among(later: [Region], waypoint: Region, scene: Scene) -> List<Region> {
-  parts_in_grid(later, scene.size).filter(
+  grid = scene.size.region()
+  ahead = later.filter(each => not each.is_beside(grid)).map(each => each.overlap(grid))
+  small = ahead.filter(
     each => each.cell_count() <= small_waypoint
       and each.is_beside(waypoint)
       and not each.has(scene.origin)
   )
+
+  scene.obstacles += replace(edit scene.targets, [waypoint])
+  window_around_small = window_for(with_walls(scene, small))
+  Planner { scene, later: ahead, small, window_around_small }
 }
 
-fn parts_in_grid(regions: [Region], size: GridSize) -> List<Region> {
-  grid = size.region()
-  regions.filter(each => not each.is_beside(grid)).map(each => each.overlap(grid))
+// Returns the small later waypoints that the bolt has to stay out of. Where it can't avoid them
+// all, the one with the fewest cells comes first, and then the earliest.
+pub fn Planner.to_spare(self) -> List<Region> {
+  avoidable_in(@scene, @small.sorted_by(each => each.cell_count()))
 }
 
-// Makes the waypoint the scene's only target, and turns the real targets into obstacles.
-fn aimed_at(waypoint: Region, scene: Scene) -> Scene {
-  Scene { ..scene, obstacles: scene.obstacles + scene.targets, targets: [waypoint] }
-}
+// Plans a leg, or returns none if every way to the waypoint enters one that's to be spared.
+//
+// It walls these off, in order. The first always goes up, and each of the others only does if it
+// leaves a way to the waypoint within the window.
+// 1. The spared waypoints.
+// 2. The nooks in this waypoint.
+// 3. The later waypoints, smallest first.
+// 4. The cells around each of those, which keep it from being shut in.
+pub fn Planner.plan(self, spared: [Region]) -> Leg? {
+  claim if result is some(leg) {
+    leg.leads_to(@scene.targets[0])
+      and is_moved(@scene.origin, leg.scene.origin, leg.window.low)
+      and leg.scene.max_segments == @scene.max_segments
+      and every obstacle in @scene.obstacles { leg.walls_off(obstacle) }
+  } else if spared.is_empty() {
+    is_cut_off(@scene.origin, @scene.targets[0], @scene.size, @scene.obstacles)
+  }
 
-// Walls off the spared waypoints, and then the nooks and other waypoints where there's room.
-fn Leg.within(window: Region, whole: Scene, later: [Region], spared: [Region]) -> Leg {
-  // The smallest come first. The cells around each come last, and keep it from being shut in.
-  ahead = parts_in_grid(later, whole.size)
-  distinct = Set.of(ahead.filter(each => not each.is_beside(window))).keys()
+  window = @window_around_small else try window_for(with_walls(@scene, spared))
+  part = cropped(with_walls(@scene, spared), window)
+
+  // A spared waypoint makes no nook, since the next leg may enter it.
+  nooks = nooks_in(cropped(@scene, window))
+  distinct = Set.of(@later.filter(each => not each.is_beside(window))).keys()
   nearby = distinct.sorted_by(each => each.cell_count())
-  wanted = (nearby + nearby.map(each => each.widened(1))).filter_map(each => part_in(window, each))
+  margins = nearby.map(each => each.widened(1))
+  to_avoid = nooks + (nearby + margins).filter_map(each => part_in(window, each))
 
-  // A spared waypoint makes no dead end, since the next leg may enter it.
-  nooks = nooks_in(cropped(whole, window))
-  part = cropped(with_walls(whole, spared), window)
-  Leg { window, scene: keep_clear(part, nooks + wanted), min_reach: short_leg_reach }
+  Leg { window, scene: with_walls(part, avoidable_in(part, to_avoid)), min_reach: short_leg_reach }
 }
 
 // Returns the cells of the scene's target that are so shut in that the bolt might have no way on.
@@ -86,7 +93,7 @@ fn nooks_in(scene: Scene) -> List<Region> {
   space = Space.new(scene.size, scene.obstacles)
   var nooks = List<Region>()
   scene.targets[0].each_cell(cell => {
-    if space.is_open(cell) and cell.faces().count(next => space.is_open(next)) <= 2 {
+    if space.is_open(cell) and cell.faces().count(next => space.is_open(next)) <= nook_faces {
       nooks.push(cell.around(0))
     }
   })
@@ -94,21 +101,19 @@ fn nooks_in(scene: Scene) -> List<Region> {
   nooks
 }
 
-// Walls off each of the regions in turn, unless that would leave no way to the scene's target.
-fn keep_clear(scene: Scene, regions: [Region]) -> Scene {
-  claim result.size == scene.size and result.origin == scene.origin
-  claim result.targets == scene.targets and result.max_segments == scene.max_segments
-  claim every obstacle in scene.obstacles { result.obstacles.has(obstacle) }
-
-  with_walls(scene, avoidable_in(scene, regions))
-}
-
+// Takes the regions in turn, and picks each that can be walled off along with those picked before,
+// and still leave a way to the scene's target.
 fn avoidable_in(scene: Scene, regions: [Region]) -> List<Region> {
   avoidable(regions, scene.origin, scene.targets[0], Space.new(scene.size, scene.obstacles))
 }
 
 // Makes obstacles of some parts of the grid, apart from the origin's cell.
 fn with_walls(scene: Scene, regions: [Region]) -> Scene {
+  claim result.size == scene.size and result.origin == scene.origin
+  claim result.targets == scene.targets and result.max_segments == scene.max_segments
+  claim every obstacle in scene.obstacles { result.obstacles.has(obstacle) }
+  claim if regions.is_empty() { result.obstacles == scene.obstacles }
+
   Scene {
     ..scene,
     obstacles: scene.obstacles + regions.flat_map(each => each.without(scene.origin)),
@@ -199,6 +204,16 @@ fn part_in(window: Region, region: Region) -> Region? {
 
   Region { low, high } = region.overlap(window)
   Region { low: low.minus(window.low), high: high.minus(window.low) }
+}
+
+// Whether the planner has this scene, but with the waypoint as its target and the real ones as
+// obstacles.
+pub spec fn Planner.is_for(self, waypoint: Region, scene: Scene) -> Bool {
+  @scene.targets == [waypoint]
+    and @scene.obstacles == scene.obstacles + scene.targets
+    and @scene.size == scene.size
+    and @scene.origin == scene.origin
+    and @scene.max_segments == scene.max_segments
 }
 
 // Whether the leg goes from the scene's origin to the waypoint, with its limit on segments, and

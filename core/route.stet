@@ -25,8 +25,9 @@ fn follow_route(edit tree: Tree, edit passes: List<Size>, scene: Scene, edit rng
     (start, next) = (tree.tip(), passes.size)
     (waypoint, later) = (scene.route[next], scene.route[next + 1..])
     rest = rest_of(scene, tree, attractors)
+    spec as_found = rest
     (leg, shoot) = grow_to(waypoint, later, rest, tree.joints[start].offset, edit rng) else {
-      proof blocked_for_good(scene, tree, rest, waypoint)
+      proof blocked_for_good(scene, tree, as_found, waypoint)
       return :blocked(next)
     }
 
@@ -101,39 +102,43 @@ fn rest_of(scene: Scene, tree: Tree, attractors: [Attractor]) -> Scene {
 
 // Plans and grows the leg to a waypoint, or returns none if there's no way there.
 //
-// A new plan gives a new shape, and approved shots mustn't change. So the first plan stands unless
-// its bolt really enters a waypoint that it has to spare. It may run out of segments before that.
+// The first plan spares nothing, so it only avoids the later waypoints where it has room. If its
+// bolt enters one that has to be spared, the leg is grown again from a second plan that walls those
+// off. The two give different shapes, and approved shots depend on both, so the first has to stand
+// in every other case. That includes a bolt that runs out of segments before it enters one.
 fn grow_to(
   waypoint: Region,
   later: [Region],
-  scene: Scene,
+  take scene: Scene,
   offset: Offset,
   edit rng: Rng,
 ) -> (Leg, Growth)? {
   proved require not waypoint.has(scene.origin)
 
+  spec given = old scene
+
   claim if result is some((leg, shoot)) {
-    leg.is_for(waypoint, scene)
+    leg.is_for(waypoint, given)
       and is_grown_in(leg.scene, shoot)
       and shoot.tree.joints[0].offset == offset
   } else {
-    is_cut_off(scene.origin, waypoint, scene.size, scene.obstacles + scene.targets)
+    is_cut_off(given.origin, waypoint, given.size, given.obstacles + given.targets)
   }
 
   rng_at_start = rng
-  leg = try Leg.to(waypoint, later, scene)
+  planner = Planner.new(waypoint, later, scene)
+  leg = try planner.plan([])
   shoot = grow_leg(leg, offset, edit rng)
 
   // Most legs enter no small waypoint, and can do without `to_spare`'s search of the whole grid.
-  small = small_among(later, waypoint, scene)
-  if not enters_any(small, leg, shoot) { return (leg, shoot) }
+  if not enters_any(planner.small, leg, shoot) { return (leg, shoot) }
 
-  spared = to_spare(small, waypoint, scene)
+  spared = planner.to_spare()
   if not enters_any(spared, leg, shoot) { return (leg, shoot) }
 
   _ = take shoot  // It has a grid of its own, which would add to the memory.
   rng = rng_at_start
-  detour = Leg.sparing(spared, waypoint, later, scene)
+  detour = planner.plan(spared) else panic("a way avoids all that are spared")
   (detour, grow_leg(detour, offset, edit rng))
 }
 
