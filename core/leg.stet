@@ -1,5 +1,8 @@
-// Plans the leg of a route that leads to one waypoint, as a scene whose only target is that
-// waypoint. It only has the part of the grid that the leg needs, so a short leg is quick to grow.
+// Plans the legs of a route, each as a scene of its own.
+//
+// A leg to a waypoint has that waypoint as its only target. It only has the part of the grid that
+// it needs, so a short one is quick to grow. The last leg goes on from the last waypoint to the
+// real targets, and has the whole grid.
 
 import ./distances { distance_between, is_cut_off }
 import ./field { lead_of }
@@ -8,7 +11,13 @@ import ./scene { Attractor, Scene }
 import ./space { Cell, GridSize, Region, Space, span }
 
 // The window is a part of the caller's grid, and the scene's cells are counted from its low corner.
-pub data Leg { window: Region, scene: Scene, min_reach: Int = 1 }
+// The field reaches at least `min_reach` cells, however near the target is.
+pub data Leg { window: Region, scene: Scene, min_reach: Int }
+
+// It adds no walls, since there's no waypoint left to keep clear of.
+pub fn Leg.last(take scene: Scene) -> Leg {
+  Leg { window: scene.size.region(), scene, min_reach: 1 }
+}
 
 // A field that only reached a near waypoint would be so steep that every fork died at once.
 const short_leg_reach = 16

@@ -45,7 +45,7 @@ fn follow_route(edit tree: Tree, edit passes: List<Size>, scene: Scene, edit rng
   }
 
   spec before = tree
-  leg = Leg { window: scene.size.region(), scene: rest_of(scene, tree, attractors) }
+  leg = Leg.last(rest_of(scene, tree, attractors))
   shoot = grow_leg(leg, tree.joints[tree.tip()].offset, edit rng)
   graft(edit tree, shoot.tree, leg.window.low)
   proof last_leg_is_true(scene, before, leg, shoot, tree)
