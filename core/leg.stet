@@ -47,10 +47,10 @@ pub fn Planner.new(waypoint: Region, later: [Region], take scene: Scene) -> Plan
   claim result.is_for(waypoint, old scene)
 
   grid = scene.size.region()
-  ahead = later.filter(each => not each.is_beside(grid)).map(each => each.overlap(grid))
+  ahead = later.filter(each => not each.is_apart_from(grid)).map(each => each.overlap(grid))
   small = ahead.filter(
     each => each.cell_count() <= small_waypoint
-      and each.is_beside(waypoint)
+      and each.is_apart_from(waypoint)
       and not each.has(scene.origin)
   )
 
@@ -88,7 +88,7 @@ pub fn Planner.plan(self, spared: [Region]) -> Leg? {
 
   // A spared waypoint makes no nook, since the next leg may enter it.
   nooks = nooks_in(cropped(@scene, window))
-  distinct = Set.of(@later.filter(each => not each.is_beside(window))).keys()
+  distinct = Set.of(@later.filter(each => not each.is_apart_from(window))).keys()
   nearby = distinct.sorted_by(each => each.cell_count())
   margins = nearby.map(each => each.widened(1))
   to_avoid = nooks + (nearby + margins).filter_map(each => part_in(window, each))
@@ -184,7 +184,7 @@ fn cropped(scene: Scene, window: Region) -> Scene {
   claim fits(result.size, window) and is_moved(scene.origin, result.origin, window.low)
   claim result.max_segments == scene.max_segments
   claim every region in scene.obstacles {
-    region.is_beside(window) or any part in result.obstacles { is_part(part, window, region) }
+    region.is_apart_from(window) or any part in result.obstacles { is_part(part, window, region) }
   }
 
   claim if scene.targets.size == 1 and not result.targets.is_empty() {
@@ -207,9 +207,13 @@ fn cropped(scene: Scene, window: Region) -> Scene {
 }
 
 fn part_in(window: Region, region: Region) -> Region? {
-  claim if result is some(part) { is_part(part, window, region) } else { region.is_beside(window) }
+  claim if result is some(part) {
+    is_part(part, window, region)
+  } else {
+    region.is_apart_from(window)
+  }
 
-  if region.is_beside(window) { return none }
+  if region.is_apart_from(window) { return none }
 
   Region { low, high } = region.overlap(window)
   Region { low: low.minus(window.low), high: high.minus(window.low) }
@@ -244,7 +248,7 @@ pub spec fn Leg.leads_to(self, region: Region) -> Bool {
 // Whether all of a region that's in the leg's window is an obstacle.
 pub spec fn Leg.walls_off(self, region: Region) -> Bool {
   fits(@scene.size, @window)
-    and (region.is_beside(@window)
+    and (region.is_apart_from(@window)
       or any part in @scene.obstacles { is_part(part, @window, region) })
 }
 

@@ -15,8 +15,8 @@ pub fn Region.has(self, cell: Cell) -> Bool {
 
 pub fn Region.is_empty(self) -> Bool { @low.x > @high.x or @low.y > @high.y or @low.z > @high.z }
 
-// Whether a region is wholly to one side of another.
-pub fn Region.is_beside(self, other: Region) -> Bool {
+// Whether two regions share no cell, however near or far they are. Neither may be inverted.
+pub fn Region.is_apart_from(self, other: Region) -> Bool {
   @low.x > other.high.x
     or @high.x < other.low.x
     or @low.y > other.high.y

@@ -40,7 +40,7 @@ pub fn strike_of(targets: [Region], from: Joint, to: Joint) -> Strike? {
     invariant motion.is_first(first, targets[..target])
 
     // This is only for speed. A mesh may have a target for each cell, and nearly all are far away.
-    if region.is_beside(around) { continue }
+    if region.is_apart_from(around) { continue }
     if region.has(to.cell) { return Strike { target, cell: to.cell } }
 
     time = motion.entry_to(region) else continue

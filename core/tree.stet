@@ -35,13 +35,13 @@ pub fn Point.distance_squared(self, other: Point) -> Int {
 
 // Whether the line between two points is wholly to one side of a region, and off its surface.
 pub spec fn passes_by(from: Point, to: Point, region: Region) -> Bool {
-  is_beside(from.x, to.x, region.low.x, region.high.x)
-    or is_beside(from.y, to.y, region.low.y, region.high.y)
-    or is_beside(from.z, to.z, region.low.z, region.high.z)
+  stays_to_one_side(from.x, to.x, region.low.x, region.high.x)
+    or stays_to_one_side(from.y, to.y, region.low.y, region.high.y)
+    or stays_to_one_side(from.z, to.z, region.low.z, region.high.z)
     or region.is_empty()
 }
 
-spec fn is_beside(from: Int, to: Int, low: Int, high: Int) -> Bool {
+spec fn stays_to_one_side(from: Int, to: Int, low: Int, high: Int) -> Bool {
   max(from, to) < low * units_per_cell or min(from, to) > (high + 1) * units_per_cell
 }
 

@@ -162,7 +162,7 @@ fn door_taken(first: Region, second: Region) -> Size? {
     ..dogleg(),
     size: GridSize { x: 21, y: 20, z: 1 },
     origin: cell(2, 19, 0),
-    obstacles: wall.filter(each => each.is_beside(first) and each.is_beside(second)),
+    obstacles: wall.filter(each => each.is_apart_from(first) and each.is_apart_from(second)),
     route: [spot(2, 5, 0), first, second],
   }
 
