@@ -123,7 +123,7 @@ Indexes and arithmetic that aren't proved safe are checked as the library runs. 
 | tests/targets.tests | Bolts that meet a thin roof or a wire |
 | tests/routes.tests | Bolts that follow a route |
 | tests/floors.tests | Bolts that have a floor |
-| core/space, distances, field, sources | The grid, and the electric field in it |
+| core/space, geometry, distances, field, sources | The grid, and the electric field in it |
 | core/tree, leader, growth, strike | The bolt's shape, how it grows, and where it strikes |
 | core/route, leg, rooms | Following a route, planning the leg to each waypoint, and choosing what it avoids |
 | core/timing, shares, glow, light_due | Which segment gives how much light, and when |

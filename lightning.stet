@@ -4,6 +4,7 @@
 part laws
 
 import ./core/floor { bright_lights_stay, is_still_on, keeps_to_floor, switch_off_dim }
+import ./core/geometry { is_inside, middle_of, passes_by }
 import ./core/glow {
   Portion, birth_of, flashes_are_on_time, flashes_due, flashes_join, glow_due, glows_add_up,
   glows_due, glows_join, is_on_channel, portions_of, shares_out_all,
@@ -14,7 +15,6 @@ import ./core/rig { Light, Rig }
 import ./core/scene { Scene }
 import ./core/segments { Segment, is_joined, segments_of }
 import ./core/timing { Flash, FrameNumber, Timeline, Timing, Window, start_of_frame }
-import ./core/tree { is_inside, middle_of, passes_by }
 
 // All the light that a bolt gives from the start of one frame to the start of the next.
 pub data Frame {

@@ -1,10 +1,10 @@
 import math
+import ./core/geometry { Point }
 import ./core/helpers { SmallRegion, around, box, cell, clear_of, sky, spot }
 import ./core/problem { describe }
 import ./core/scene { Attractor }
 import ./core/space { GridSize }
 import ./core/timing { FrameRate }
-import ./core/tree { Point }
 import ./tests/fixtures { usual_scene, usual_timing }
 
 // A small flat bolt with many branches, which has to go around a roof.

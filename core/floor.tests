@@ -1,4 +1,4 @@
-import ./tree { Point }
+import ./geometry { Point }
 
 // Each light is given by its place along a line and its brightness. They're numbered from 0.
 fn in_a_row(lights: [(Int, Int)]) -> List<Light> {

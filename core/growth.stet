@@ -4,6 +4,7 @@ part route, route_proofs
 
 import random { Rng }
 import ./distances { Distances, is_cut_off }
+import ./geometry { meets_at, middle_of, misses, no_point_enters, passes_by, units_per_cell }
 import ./leader { Leader, choose_step }
 import ./leg { Leg, Planner, is_moved }
 import ./problem { Problem }
@@ -11,10 +12,7 @@ import ./scene { Attractor, Scene }
 import ./sources { Sources }
 import ./space { Cell, Region, Space, share_a_face, span }
 import ./strike { strike_of }
-import ./tree {
-  Inside, Joint, Offset, Tree, leads_to, meets_at, middle_of, misses, no_point_enters, passes_by,
-  units_per_cell,
-}
+import ./tree { Inside, Joint, Offset, Tree, leads_to }
 
 // Why a bolt stopped growing.
 pub type Outcome =

@@ -4,9 +4,10 @@
 // each frame afresh would fit it a little better, but the lights and their shadows would jump.
 
 import math
+import ./geometry { Point, passes_by }
 import ./glow { Portion }
 import ./segments { Segment }
-import ./tree { Point, Tree, passes_by }
+import ./tree { Tree }
 
 // A point light, in one frame.
 pub data Light {

@@ -1,6 +1,7 @@
 // Lists the segments that a frame shows.
 
-import ./tree { Point, Tree, passes_by }
+import ./geometry { Point, passes_by }
+import ./tree { Tree }
 
 // A straight piece of the bolt, in one frame.
 pub data Segment {

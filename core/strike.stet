@@ -3,8 +3,9 @@
 
 part strike_proofs
 
+import ./geometry { Point, is_within, meets_at, misses, units_per_cell }
 import ./space { Cell, Region, are_touching, span }
-import ./tree { Inside, Joint, Point, is_within, meets_at, misses, units_per_cell }
+import ./tree { Inside, Joint }
 
 // The position of a target in the scene's list, and the cell of it where the bolt ends.
 pub data Strike { target: Size, cell: Cell }

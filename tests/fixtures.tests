@@ -1,12 +1,12 @@
 // The scenes and timings that tests of whole bolts share, and ways to read a bolt.
 
 import fnv
+import ../core/geometry { Point }
 import ../core/helpers { around, cell, sky }
 import ../core/scene { Scene }
 import ../core/segments { Segment }
 import ../core/space { Cell, Region }
 import ../core/timing { Flash, FrameRate, Timing }
-import ../core/tree { Point }
 import ../lightning { Bolt }
 
 // The owner's cases start from this scene and this timing.

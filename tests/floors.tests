@@ -1,8 +1,8 @@
 // Bolts that have a floor. hosts/cpp/tests/floors.cpp tries floors on random scenes.
 
 import ./fixtures { tunnel, usual_scene, usual_timing, zigzag }
+import ../core/geometry { Point }
 import ../core/scene { Scene }
-import ../core/tree { Point }
 import ../lightning { Bolt, Frame, with_and_without_floor }
 
 // Writes each light as its id, a colon and its brightness.

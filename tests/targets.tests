@@ -3,10 +3,10 @@
 // The hashes are of segments and frames that artists have signed off, as in approved.tests.
 
 import ./fixtures { approved_timing, bolt_in, cell_of, ending_of, hash, hash_of_shape, on_cue }
+import ../core/geometry { Point }
 import ../core/helpers { around, box, cell }
 import ../core/scene { Attractor, Scene }
 import ../core/space { GridSize }
-import ../core/tree { Point }
 import ../lightning { Bolt }
 
 // A slope that's one cell thick, with an attractor behind it.
