@@ -9,7 +9,9 @@ import ./core/glow {
   Portion, birth_of, flashes_are_on_time, flashes_due, flashes_join, glow_due, glows_add_up,
   glows_due, glows_join, is_on_channel, portions_of, shares_out_all,
 }
-import ./core/growth { Growth, Outcome, grow, has_no_way, is_true_of, keeps_to, passes_lead_to_tip }
+import ./core/growth {
+  Growth, Outcome, grow, has_no_way, keeps_to, passes_lead_to_tip, stops_at_target_or_limit,
+}
 import ./core/problem { Problem }
 import ./core/rig { Light, Rig }
 import ./core/scene { Scene }
@@ -62,7 +64,9 @@ export fn Bolt.new(scene: Scene, timing: Timing, max_lights: u32) -> Bolt fails 
 
   // **Never through a target.** A bolt that met one stops there, and never reports a miss, which
   // would lose its flashes.
-  claim if succeeds { is_true_of(result.outcome(), result.growth.tree, scene) }
+  claim if succeeds {
+    stops_at_target_or_limit(result.outcome(), result.growth.tree, scene)
+  }
 
   // **Along the route.** The waypoints are passed in order, and a bolt that strikes flashes through
   // all of them.

@@ -26,22 +26,34 @@ pub type Outcome =
 pub data Growth { tree: Tree, outcome: Outcome, passes: List<Size> = [] }
 
 // Whether a bolt stopped as soon as it met a target or used up its segments, and says so.
-pub spec fn is_true_of(outcome: Outcome, tree: Tree, scene: Scene) -> Bool {
+pub spec fn stops_at_target_or_limit(outcome: Outcome, tree: Tree, scene: Scene) -> Bool {
   last = tree.joints[tree.tip()].cell
-  is_within_limit = if scene.max_segments is some(limit) { tree.tip() <= limit } else { true }
-  is_within_limit
-    and (every id in 0..tree.tip() { is_in_no(scene.targets, tree.joints[id].cell) })
-    and (every id in 1..tree.joints.size {
-      (id == tree.tip() and outcome is :struck(_)) or misses_all(scene.targets, tree.joints, id)
-    })
-    and match outcome {
-      :struck(at) => at < scene.targets.size
-        and scene.targets[at].has(last)
-        and is_in_no(scene.targets[..at], last)
-      :fizzled | :blocked(_) => is_in_no(scene.targets, last)
-      :out_of_segments =>
-        is_in_no(scene.targets, last) and scene.max_segments is some(limit) and tree.tip() == limit
-    }
+  is_within_limit(tree, scene) and match outcome {
+    :struck(at) => meets_no_target(scene.targets, tree.joints, tree.tip())
+      and at < scene.targets.size
+      and scene.targets[at].has(last)
+      and is_in_no(scene.targets[..at], last)
+    :fizzled | :blocked(_) => meets_no_target(scene.targets, tree.joints, tree.joints.size)
+    :out_of_segments => meets_no_target(scene.targets, tree.joints, tree.joints.size)
+      and scene.max_segments is some(limit)
+      and tree.tip() == limit
+  }
+}
+
+// Whether a bolt has yet to meet a target, or to go over its limit.
+spec fn is_still_growing(tree: Tree, scene: Scene) -> Bool {
+  is_within_limit(tree, scene) and meets_no_target(scene.targets, tree.joints, tree.joints.size)
+}
+
+spec fn is_within_limit(tree: Tree, scene: Scene) -> Bool {
+  if scene.max_segments is some(limit) { tree.tip() <= limit } else { true }
+}
+
+// Whether the first so many joints, and the segments that lead to them, are clear of the targets.
+spec fn meets_no_target(targets: [Region], joints: [Joint], count: Int) -> Bool {
+  count <= joints.size
+    and (every id in 0..count { is_in_no(targets, joints[id].cell) })
+    and every id in 1..count { misses_all(targets, joints, id) }
 }
 
 spec fn is_in_no(regions: [Region], cell: Cell) -> Bool {
@@ -60,7 +72,7 @@ const jitter = units_per_cell * 35 / 100
 
 pub fn grow(scene: Scene) -> Growth fails Problem {
   claim succeeds == scene.makes_sense()
-  claim if succeeds { is_true_of(result.outcome, result.tree, scene) }
+  claim if succeeds { stops_at_target_or_limit(result.outcome, result.tree, scene) }
   claim if succeeds {
     keeps_to(scene.route, result.passes, result.tree.joints, result.outcome)
   }
@@ -99,7 +111,7 @@ fn grow_tree(edit tree: Tree, scene: Scene, edit rng: Rng, min_reach: Int = 1) -
   proved require tree.tip() == 0 and tree.joints[0].round == 0
   proved require is_in_no(scene.targets, tree.joints[0].cell)
 
-  claim is_true_of(result, tree, scene) and result is not :blocked(_)
+  claim stops_at_target_or_limit(result, tree, scene) and result is not :blocked(_)
   claim identical(tree.space, old tree.space) and tree.joints[0] == (old tree.joints)[0]
   claim if result is :struck(target) {
     tree.tip() > 0
@@ -113,7 +125,7 @@ fn grow_tree(edit tree: Tree, scene: Scene, edit rng: Rng, min_reach: Int = 1) -
   var round: Size = 0
   loop {
     invariant tree.joints[tree.tip()].round <= round
-    invariant is_true_of(:fizzled, tree, scene)
+    invariant is_still_growing(tree, scene)
 
     round += 1
     for parent in leader.choose_movers(tree, field, edit rng) {

@@ -10,7 +10,7 @@ fn follow_route(edit tree: Tree, edit passes: List<Size>, scene: Scene, edit rng
   proved require tree.tip() == 0 and passes.is_empty()
   proved require is_in_no(scene.targets, tree.joints[0].cell)
 
-  claim is_true_of(result, tree, scene)
+  claim stops_at_target_or_limit(result, tree, scene)
   claim keeps_to(scene.route, passes, tree.joints, result)
   claim if result is :blocked(at) { has_no_way(scene, tree.joints, scene.route[at]) }
   claim identical(tree.space, old tree.space) and tree.joints[0] == (old tree.joints)[0]
@@ -18,7 +18,7 @@ fn follow_route(edit tree: Tree, edit passes: List<Size>, scene: Scene, edit rng
   var attractors = attractors_in_reach(scene)
   pass_waypoints(edit passes, scene.route, tree)
   while passes.size < scene.route.size {
-    invariant is_true_of(:fizzled, tree, scene)
+    invariant is_still_growing(tree, scene)
     invariant last_of(passes) == tree.tip()
     invariant awaits(scene.route, passes, tree.joints)
 
@@ -48,7 +48,7 @@ fn follow_route(edit tree: Tree, edit passes: List<Size>, scene: Scene, edit rng
   leg = Leg.last(rest_of(scene, tree, attractors))
   shoot = grow_leg(leg, tree.joints[tree.tip()].offset, edit rng)
   graft(edit tree, shoot.tree, leg.window.low)
-  proof last_leg_is_true(scene, before, leg, shoot, tree)
+  proof last_leg_gives_the_outcome(scene, before, leg, shoot, tree)
   proof passes_stand(passes, scene.route, before, shoot.tree, leg.window.low, tree)
   shoot.outcome
 }

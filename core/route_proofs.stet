@@ -74,7 +74,7 @@ proof fn blocked_for_good(scene: Scene, tree: Tree, rest: Scene, waypoint: Regio
 
 // Whether a bolt was grown in this scene, with no regard to a route.
 spec fn is_grown_in(scene: Scene, growth: Growth) -> Bool {
-  is_true_of(growth.outcome, growth.tree, scene)
+  stops_at_target_or_limit(growth.outcome, growth.tree, scene)
     and growth.outcome is not :blocked(_)
     and growth.tree.space.size == scene.size
     and growth.tree.space.obstacles == scene.obstacles
@@ -110,12 +110,14 @@ spec fn is_next_leg(limit: u32?, before: Tree, leg: Leg, shoot: Growth, after: T
 }
 
 proof fn leg_misses_targets(scene: Scene, before: Tree, leg: Leg, shoot: Growth, after: Tree) {
-  require is_true_of(:fizzled, before, scene),
+  require is_still_growing(before, scene),
     is_next_leg(scene.max_segments, before, leg, shoot, after)
   require every target in scene.targets { leg.walls_off(target) }
 
-  claim is_true_of(:fizzled, after, scene)
-  claim if shoot.outcome is :out_of_segments { is_true_of(:out_of_segments, after, scene) }
+  claim is_still_growing(after, scene)
+  claim if shoot.outcome is :out_of_segments {
+    stops_at_target_or_limit(:out_of_segments, after, scene)
+  }
 
   start = before.tip()
   prove every id in start + 1..after.joints.size {
@@ -181,12 +183,18 @@ proof fn passes_stand(
   claim are_passes(passes, route, after.joints)
 }
 
-proof fn last_leg_is_true(scene: Scene, before: Tree, leg: Leg, shoot: Growth, after: Tree) {
-  require is_true_of(:fizzled, before, scene),
+proof fn last_leg_gives_the_outcome(
+  scene: Scene,
+  before: Tree,
+  leg: Leg,
+  shoot: Growth,
+  after: Tree,
+) {
+  require is_still_growing(before, scene),
     is_next_leg(scene.max_segments, before, leg, shoot, after)
   require leg.window.low == Cell { x: 0, y: 0, z: 0 }, leg.scene.targets == scene.targets
 
-  claim is_true_of(shoot.outcome, after, scene)
+  claim stops_at_target_or_limit(shoot.outcome, after, scene)
 
   start = before.tip()
   prove every id in start..after.joints.size {
