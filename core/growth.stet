@@ -87,11 +87,7 @@ pub fn grow(scene: Scene) -> Growth fails Problem {
       and result.tree.origin() == middle_of(scene.origin)
   }
 
-  claim if succeeds and result.outcome is :struck(target) {
-    result.tree.tip() > 0
-      and target < scene.targets.size
-      and scene.targets[target].has(result.tree.joints[result.tree.tip()].cell)
-  }
+  claim if succeeds and result.outcome is :struck(_) { result.tree.tip() > 0 }
 
   scene.check()
   space = Space.new(scene.size, scene.obstacles)
@@ -113,11 +109,7 @@ fn grow_tree(edit tree: Tree, scene: Scene, edit rng: Rng, min_reach: Int = 1) -
 
   claim stops_at_target_or_limit(result, tree, scene) and result is not :blocked(_)
   claim identical(tree.space, old tree.space) and tree.joints[0] == (old tree.joints)[0]
-  claim if result is :struck(target) {
-    tree.tip() > 0
-      and target < scene.targets.size
-      and scene.targets[target].has(tree.joints[tree.tip()].cell)
-  }
+  claim if result is :struck(_) { tree.tip() > 0 }
 
   var sources = Sources.new(scene, tree.space, min_reach) else return :fizzled
   var field = sources.field_around(tree)

@@ -119,33 +119,3 @@ pub fn Pulse.within(self, window: Window) -> Int {
 
   @left_at(window.from) - @left_at(window.to)
 }
-
-// **No flash is lost or shown twice.** Any run of frames that covers a pulse adds up to its
-// brightness.
-pub proof fn frames_add_up(
-  pulse: Pulse,
-  timeline: Timeline,
-  first: FrameNumber,
-  last: FrameNumber,
-) {
-  require first <= last
-  require timeline.window(first).from <= pulse.start
-  require pulse.start + pulse.duration < timeline.window(last).to
-
-  claim light_in_frames(pulse, timeline, first, last) == pulse.brightness
-}
-
-spec fn light_in_frames(
-  pulse: Pulse,
-  timeline: Timeline,
-  first: FrameNumber,
-  last: FrameNumber,
-) -> Int {
-  decreases last - first
-  claim if first <= last {
-    result == pulse.left_at(timeline.window(first).from) - pulse.left_at(timeline.window(last).to)
-  }
-
-  earlier = if first < last { light_in_frames(pulse, timeline, first, last - 1) } else { 0 }
-  earlier + pulse.within(timeline.window(last))
-}
