@@ -116,6 +116,7 @@ fn grow_tree(edit tree: Tree, scene: Scene, edit rng: Rng, min_reach: Int = 1) -
   var leader = Leader.new(F64(scene.branching))
   var round: Size = 0
   loop {
+    // The tree only takes joints in the order of their rounds.
     invariant tree.joints[tree.tip()].round <= round
     invariant is_still_growing(tree, scene)
 

@@ -19,17 +19,16 @@ fn follow_route(edit tree: Tree, edit passes: List<Size>, scene: Scene, edit rng
   pass_waypoints(edit passes, scene.route, tree)
   while passes.size < scene.route.size {
     invariant is_still_growing(tree, scene)
+
+    // Each leg starts from the joint that passed the last waypoint, which isn't in the next.
     invariant last_of(passes) == tree.tip()
     invariant awaits(scene.route, passes, tree.joints)
 
     (start, next) = (tree.tip(), passes.size)
     (waypoint, later) = (scene.route[next], scene.route[next + 1..])
     rest = rest_of(scene, tree, attractors)
-    spec as_found = rest
-    (leg, shoot) = grow_to(waypoint, later, rest, tree.joints[start].offset, edit rng) else {
-      proof blocked_for_good(scene, tree, as_found, waypoint)
-      return :blocked(next)
-    }
+    (leg, shoot) =
+      grow_to(waypoint, later, rest, tree.joints[start].offset, edit rng) else return :blocked(next)
 
     spec before = tree
     graft(edit tree, shoot.tree, leg.window.low)

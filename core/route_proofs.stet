@@ -60,18 +60,6 @@ spec fn only_adds_the_bolt(rest: Scene, scene: Scene, joints: [Joint]) -> Bool {
   }
 }
 
-proof fn blocked_for_good(scene: Scene, tree: Tree, rest: Scene, waypoint: Region) {
-  require only_adds_the_bolt(rest, scene, tree.joints)
-  require is_cut_off(
-    tree.joints[tree.tip()].cell,
-    waypoint,
-    scene.size,
-    rest.obstacles + scene.targets,
-  )
-
-  claim has_no_way(scene, tree.joints, waypoint)
-}
-
 // Whether a bolt was grown in this scene, with no regard to a route.
 spec fn is_grown_in(scene: Scene, growth: Growth) -> Bool {
   stops_at_target_or_limit(growth.outcome, growth.tree, scene)
@@ -197,11 +185,6 @@ proof fn last_leg_gives_the_outcome(
   claim stops_at_target_or_limit(shoot.outcome, after, scene)
 
   start = before.tip()
-  prove every id in start..after.joints.size {
-    after.joints[id].cell == shoot.tree.joints[id - start].cell
-      and after.joints[id].offset == shoot.tree.joints[id - start].offset
-  }
-
   prove every id in start + 1..after.joints.size {
     misses_all(scene.targets, after.joints, id)
       == misses_all(scene.targets, shoot.tree.joints, id - start)
