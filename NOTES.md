@@ -42,7 +42,7 @@ These are the ones that neither SPEC.md nor README.md gives.
 ### Routes
 - A waypoint may hang over the grid's edge, and an inverted one is refused. A cell of an obstacle or a target isn't a waypoint's.
 - The next waypoint pulls with a target's strength, and no attractor makes the bolt skip it. Targets don't pull until the last is passed.
-- Once a waypoint is passed, the older branches stop for good, but still glow.
+- The branches from before a waypoint that has been passed still glow.
 - A bolt that has no way to the next waypoint says that it's blocked, even if it has just used up its segments.
 - Where it has room, the bolt keeps clear of the later waypoints that it needn't spare, and of the cells around all later ones, smallest first. But it crosses those sooner than go far out of its way.
 - It doesn't pass a waypoint in a dead end of one cell if there's a better cell nearby.
